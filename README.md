@@ -1,0 +1,3 @@
+# Renumbering Every Subscriber
+
+An HTTP service that coordinates a bulk conversion. SPEC.md describes it.

@@ -1,0 +1,29 @@
+// The stored data. Each change is synced to disk before its response is sent.
+import server/saved_state { Tx }
+import server/store
+
+const name_characters = ascii_set_where(c => c is 'a'..='z' | '0'..='9' | '-' | '_')
+
+pub type JobName = Text
+  where 1 <= it.size <= 64 and it.skip(0, name_characters) == it.size,
+    "must be 1 to 64 lower-case letters, digits, dashes and underscores"
+
+// The most records that one request or reply carries.
+pub const max_page_size = 10_000
+
+pub type PageSize = Int where 1 <= it <= max_page_size
+pub type Seconds = Int where 1 <= it <= 86_400
+
+pub data Job {
+  stretch_size: PageSize,  // the most records in one claim
+  lease_seconds: Seconds,  // how long a claim lasts after its worker's latest report
+}
+
+pub type State { pub jobs: store.Table<Text, Job> = store.Table() }  // by name
+pub State is store.Tables
+
+pub const database = saved_state.Database<State>.new()
+
+pub State is saved_state.Stored {
+  fn rules(_before: State, _after: State, edit _tx: Tx) {}
+}
