@@ -4,9 +4,18 @@ import json { Json }
 import server/http { Created, Reply, Request, Response }
 import server/verbs { Verbs }
 import ./access { Operator }
-import ./state { database, Job, JobName, PageSize, Seconds }
+import ./record_keys { DuplicateKey, Position, RecordKey }
+import ./state { database, max_page_size, Job, JobName, PageSize, Seconds }
 
-pub fn add_routes(edit router: http.Router<Text>) { router.write("POST /jobs", create) }
+// This has room for a full page of the longest keys, even if JSON escapes every byte.
+const large_body = http.Options { max_body: 16 << 20, cpu: 5s }
+
+type KeyPage = List<RecordKey> where 1 <= it.size <= max_page_size
+
+pub fn add_routes(edit router: http.Router<Text>) {
+  router.write("POST /jobs", create)
+  router.with(large_body, group => group.write("POST /jobs/:job/keys", add_keys))
+}
 
 data NewJob is Json { name: JobName, stretch_size: PageSize = 1_000, lease_seconds: Seconds = 60 }
 
@@ -19,5 +28,27 @@ fn create(operator: Operator, request: Request, new: NewJob) -> Response {
     job = Job { stretch_size: new.stretch_size, lease_seconds: new.lease_seconds }
     state.jobs.insert(new.name, job)
     Created(new).respond()
+  })
+}
+
+// `from` is the position of the first key, so that a page that's lost, repeated or overtaken can't
+// change the order.
+data NewKeys is Json { from: Position, keys: KeyPage }
+data Submitted is Json { records: Int }
+
+fn add_keys(operator: Operator, request: Request, job: Str, new: NewKeys) -> Response {
+  database.write(request, operator, (state, _) => {
+    if not state.jobs.has(job) { fail error.not_found() }
+
+    size = state.keys.count(job)
+    if new.from != size {
+      fail error.conflict("The next key's position is {size}.", code: "wrong_position")
+    }
+
+    state.keys.append(job, new.keys) catch DuplicateKey(duplicate) {
+      fail error.conflict("The job already has keys[{duplicate.index}].", code: "duplicate_key")
+    }
+
+    http.json_of(200, Submitted { records: size + new.keys.size })
   })
 }

@@ -1,6 +1,7 @@
 // The stored data. Each change is synced to disk before its response is sent.
 import server/saved_state { Tx }
 import server/store
+import ./record_keys { RecordKeys }
 
 const name_characters = ascii_set_where(c => c is 'a'..='z' | '0'..='9' | '-' | '_')
 
@@ -8,8 +9,9 @@ pub type JobName = Text
   where 1 <= it.size <= 64 and it.skip(0, name_characters) == it.size,
     "must be 1 to 64 lower-case letters, digits, dashes and underscores"
 
-// The most records that one request or reply carries.
-pub const max_page_size = 10_000
+// The most records that one request or reply carries. Saving this many keys has to stay well inside
+// the second of CPU time that the store allows a change.
+pub const max_page_size = 5_000
 
 pub type PageSize = Int where 1 <= it <= max_page_size
 pub type Seconds = Int where 1 <= it <= 86_400
@@ -19,7 +21,11 @@ pub data Job {
   lease_seconds: Seconds,  // how long a claim lasts after its worker's latest report
 }
 
-pub type State { pub jobs: store.Table<Text, Job> = store.Table() }  // by name
+pub type State {
+  pub jobs: store.Table<Text, Job> = store.Table(),  // by name
+  pub keys: RecordKeys = RecordKeys(),
+}
+
 pub State is store.Tables
 
 pub const database = saved_state.Database<State>.new()
