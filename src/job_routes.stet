@@ -49,6 +49,7 @@ fn add_keys(operator: Operator, request: Request, job: Str, new: NewKeys) -> Res
       fail error.conflict("The job already has keys[{duplicate.index}].", code: "duplicate_key")
     }
 
-    http.json_of(200, Submitted { records: size + new.keys.size })
+    state.ledger.append(job, new.keys.size)
+    http.json_of(200, Submitted { records: state.ledger.size(job) })
   })
 }

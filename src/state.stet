@@ -1,6 +1,7 @@
 // The stored data. Each change is synced to disk before its response is sent.
 import server/saved_state { Tx }
 import server/store
+import ./ledger { Ledger }
 import ./record_keys { RecordKeys }
 
 const name_characters = ascii_set_where(c => c is 'a'..='z' | '0'..='9' | '-' | '_')
@@ -24,6 +25,7 @@ pub data Job {
 pub type State {
   pub jobs: store.Table<Text, Job> = store.Table(),  // by name
   pub keys: RecordKeys = RecordKeys(),
+  pub ledger: Ledger = Ledger(),
 }
 
 pub State is store.Tables
@@ -31,5 +33,11 @@ pub State is store.Tables
 pub const database = saved_state.Database<State>.new()
 
 pub State is saved_state.Stored {
-  fn rules(_before: State, _after: State, edit _tx: Tx) {}
+  // This runs after every change, whichever route made it.
+  fn rules(before: State, after: State, edit _tx: Tx) {
+    // Every record is in exactly one stretch.
+    proved require if before.ledger.is_whole() { after.ledger.is_whole() }
+  }
 }
+
+pub proof fn new_ledger_is_whole() { claim State {}.ledger.is_whole() }
