@@ -1,18 +1,39 @@
 // Who is calling. Operators and workers have tokens, which the server's settings list by name.
+import error
 import server/auth
 import server/config
 import server/http
+import server/verbs
 
+const worker_role = 0
 pub const operator_role = 1
 
 pub type Operator = http.Staff<Text>
 
-pub type Tokens { operators: config.Tokens }
+// An operator isn't a worker, so that a worker's name always comes from WORKER_TOKENS.
+pub check Worker { pub readonly caller: http.SignedIn<Text> }
+
+pub Worker is verbs.Caller<Text> {
+  checks = ["worker"]
+  fn admit(take by: http.SignedIn<Text>, _given: (), edit _tx: verbs.NoDatabase) -> Worker {
+    if by.role != worker_role { fail error.forbidden() }
+    Worker { caller: by }
+  }
+}
+
+pub type Tokens { operators: config.Tokens, workers: config.Tokens }
 
 pub fn Tokens.from_settings() -> Tokens {
-  Tokens { operators: config.tokens_from_env("OPERATOR_TOKENS") }
+  Tokens {
+    operators: config.tokens_from_env("OPERATOR_TOKENS"),
+    workers: config.tokens_from_env("WORKER_TOKENS"),
+  }
 }
 
 pub fn Tokens.sign_in(self, request: http.SignInRequest) -> auth.SignIn<Text> {
+  if auth.verify_token(request.bearer(), @workers) is some(proof) {
+    return auth.by_proof(proof, worker_role)
+  }
+
   auth.by_proof(auth.verify_token(request.bearer(), @operators), operator_role)
 }

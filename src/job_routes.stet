@@ -15,6 +15,7 @@ type KeyPage = List<RecordKey> where 1 <= it.size <= max_page_size
 pub fn add_routes(edit router: http.Router<Text>) {
   router.write("POST /jobs", create)
   router.with(large_body, group => group.write("POST /jobs/:job/keys", add_keys))
+  router.write("POST /jobs/:job/start", start_job)
 }
 
 data NewJob is Json { name: JobName, stretch_size: PageSize = 1_000, lease_seconds: Seconds = 60 }
@@ -38,7 +39,9 @@ data Submitted is Json { records: Int }
 
 fn add_keys(operator: Operator, request: Request, job: Str, new: NewKeys) -> Response {
   database.write(request, operator, (state, _) => {
-    if not state.jobs.has(job) { fail error.not_found() }
+    if error.found(state.jobs.get(job)).is_started {
+      fail error.conflict("The job has started.", code: "already_started")
+    }
 
     size = state.keys.count(job)
     if new.from != size {
@@ -51,5 +54,12 @@ fn add_keys(operator: Operator, request: Request, job: Str, new: NewKeys) -> Res
 
     state.ledger.append(job, new.keys.size)
     http.json_of(200, Submitted { records: state.ledger.size(job) })
+  })
+}
+
+fn start_job(operator: Operator, request: Request, job: Str) -> Response {
+  database.write(request, operator, (state, _) => {
+    if not state.jobs.update(job, row => { row.is_started = true }) { fail error.not_found() }
+    http.empty(204)
   })
 }

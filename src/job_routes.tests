@@ -46,3 +46,11 @@ test "keys come in pages, and a page out of turn or with a duplicate adds nothin
     expect add_page(`{"from":2,"keys":["c"]}`).int_at("records") == 3
   })
 }
+
+test "a job takes no keys once it has started" {
+  with_server(() => {
+    expect operator().post("/jobs/j/start", "").status() == 404
+    scenes.start_job(1)
+    expect add_page(`{"from":1,"keys":["a"]}`).text_at("error") == "already_started"
+  })
+}

@@ -1,11 +1,15 @@
 // The state of every record. Each job's records are divided into stretches, with no gap and no
 // overlap. Only this module can edit them.
+import server/saved_state { Tx }
 import server/store
+import ./promises
 import ./record_keys { Position }
 import ./stretch { RecordState, Stretch }
 
 data StretchIndexes {
   state: store.Index<(Text, Text)>,  // by job and RecordState, with a total of the records in each
+  waiting: store.Index<Text>,        // by job
+  worker: store.Index<Text>,
 }
 
 StretchIndexes is store.Indexes<(Text, Int), Stretch> {
@@ -13,6 +17,11 @@ StretchIndexes is store.Indexes<(Text, Int), Stretch> {
     job = key.0
     for state in RecordState.all {
       if stretch.count(state) > 0 { @state.add_amount((job, state.name), stretch.count(state)) }
+    }
+
+    match stretch.status {
+      :waiting => @waiting.add(job)
+      :claimed(lease) => @worker.add(lease.worker)
     }
   }
 }
@@ -38,6 +47,14 @@ pub fn Ledger.count(self, job: Str, state: RecordState) -> Size {
   @stretches.sum_by(it => it.state, (job, state.name))
 }
 
+pub fn Ledger.count_claims_of(self, worker: Str) -> Int {
+  @stretches.count_by(it => it.worker, worker)
+}
+
+pub fn Ledger.next_waiting(self, job: Str) -> Stretch? {
+  @stretches.all_with_key(it => it.waiting, job).limit(1).values().first()
+}
+
 // Adds waiting records to the end of a job.
 pub fn Ledger.append(edit self, job: Str, count: Size) {
   require count > 0
@@ -47,6 +64,49 @@ pub fn Ledger.append(edit self, job: Str, count: Size) {
   start = @size(job)
   @stretches.insert((job, start), Stretch { start, end: start + count, status: :waiting })
   @sizes.put(job, start + count)
+}
+
+// Puts pieces in a stretch's place. This is the only way that a record's state changes.
+pub fn Ledger.replace(edit self, job: Str, whole: Stretch, pieces: [Stretch], tx: Tx) {
+  require @stretches.get((job, whole.start)) == whole
+  proved require promises.keeps_every_record(whole, pieces)
+  proved require every piece in pieces { promises.respects_lease(whole, piece, tx.user_id, tx.now) }
+  claim @has_only_put(old self, job, pieces)
+  claim if (old self).is_whole() { @is_whole() }
+
+  for done, piece in pieces {
+    invariant @has_only_put(old self, job, pieces[..done])
+
+    @stretches.put((job, piece.start), piece)
+  }
+
+  proof stays_whole(old self, self, job, whole, pieces)
+}
+
+// Whether this is the ledger `before` with these pieces saved in it, and nothing else changed.
+spec fn Ledger.has_only_put(self, before: Ledger, job: Str, pieces: [Stretch]) -> Bool {
+  identical(@sizes, before.sizes)
+    and every piece in pieces { @stretches.row((job, piece.start)) == piece }
+    and every other: Text, start: Int {
+      @stretches.row((other, start)) == before.stretches.row((other, start))
+        or (other == job and any piece in pieces { piece.start == start })
+    }
+}
+
+proof fn stays_whole(before: Ledger, after: Ledger, job: Str, whole: Stretch, pieces: [Stretch]) {
+  require before.stretches.row((job, whole.start)) == whole
+  require promises.keeps_every_record(whole, pieces), after.has_only_put(before, job, pieces)
+  claim if before.is_whole() { after.is_whole() }
+
+  prove every piece in pieces { whole.start <= piece.start and piece.end <= whole.end }
+  prove if before.is_whole() {
+    every i in 0..pieces.size { after.has_boundary(job, pieces[i].end) }
+  } by {
+    prove every i in 1..pieces.size { after.has_boundary(job, pieces[i - 1].end) }
+  }
+
+  prove if before.is_whole() { after.has_no_gap() }
+  prove if before.is_whole() { after.has_no_overlap() }
 }
 
 spec fn Ledger.record_count(self, job: Str) -> Int { @sizes.row(job) else 0 }

@@ -9,12 +9,14 @@ import server/http
 import server/saved_state
 import server/saved_state_disk
 import ./access
+import ./claim_routes
 import ./job_routes
 import ./report_routes
 import ./state { database }
 
 fn add_routes(edit router: http.Router<Text>) {
   job_routes.add_routes(edit router)
+  claim_routes.add_routes(edit router)
   report_routes.add_routes(edit router)
   router.health("/healthz", () => true)
 }

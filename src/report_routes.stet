@@ -16,6 +16,7 @@ data JobView is Json {
   name: Text,
   stretch_size: Int,
   lease_seconds: Int,
+  is_started: Bool,
   records: Int,
   waiting: Int,
   claimed: Int,
@@ -28,6 +29,7 @@ fn JobView.of(state: State, name: Str, job: Job) -> JobView {
     name,
     stretch_size: job.stretch_size,
     lease_seconds: job.lease_seconds,
+    is_started: job.is_started,
     records: state.ledger.size(name),
     waiting: state.ledger.count(name, :waiting),
     claimed: state.ledger.count(name, :claimed),

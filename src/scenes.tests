@@ -1,14 +1,18 @@
 // Helpers for the tests that run the real server on a simulated network, disk and clock.
 import json
-import server/scenarios { TestClient, as_user }
+import server/scenarios { Reply, TestClient, as_user }
 import ./main
 
+fn token(name: Str) -> Text { "{name}-0123456789abcdef" }
+
 pub fn with_server(scene: fn()) {
-  scenarios.run(main.main, settings: ["OPERATOR_TOKENS=olga:olga-0123456789abcdef"], scene)
+  workers = ["ann", "bo", "cy"].map(name => "{name}:{token(name)}").join(",")
+  settings = ["OPERATOR_TOKENS=olga:{token("olga")}", "WORKER_TOKENS={workers}"]
+  scenarios.run(main.main, settings: settings, scene)
 }
 
 pub fn client(name: Str) -> TestClient {
-  as_user(name).with_header("authorization", "Bearer {name}-0123456789abcdef")
+  as_user(name).with_header("authorization", "Bearer {token(name)}")
 }
 
 pub fn operator() -> TestClient { client("olga") }
@@ -26,4 +30,17 @@ pub fn counts() -> Text {
   ["waiting", "claimed", "done", "set_aside"]
     .map(state => "{job.int_at(state)} {state.replace("_", " ")}")
     .join(", ")
+}
+
+pub fn start_job(records: Size, stretch_size: Int = 100) {
+  submit(records, stretch_size)
+  expect operator().post("/jobs/j/start", "").status() == 204
+}
+
+pub fn ask(worker: Str) -> Reply { client(worker).post("/jobs/j/claims", "") }
+
+// Describes an answer to `ask`, as in "0..10" or "wait".
+pub fn span(answer: Reply) -> Text {
+  status = answer.text_at("status")
+  if status == "claimed" { "{answer.int_at("start")}..{answer.int_at("end")}" } else { status }
 }

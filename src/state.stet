@@ -18,9 +18,13 @@ pub type PageSize = Int where 1 <= it <= max_page_size
 pub type Seconds = Int where 1 <= it <= 86_400
 
 pub data Job {
-  stretch_size: PageSize,  // the most records in one claim
-  lease_seconds: Seconds,  // how long a claim lasts after its worker's latest report
+  stretch_size: PageSize,    // the most records in one claim
+  lease_seconds: Seconds,    // how long a claim lasts after its worker's latest report
+  is_started: Bool = false,  // Keys are added before the start, and claimed after it.
 }
+
+// Returns when a lease ends if it's given or renewed now.
+pub fn Job.lease_end(self, now: Moment) -> Moment { now + Duration.from_seconds(@lease_seconds) }
 
 pub type State {
   pub jobs: store.Table<Text, Job> = store.Table(),  // by name

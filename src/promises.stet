@@ -1,0 +1,27 @@
+// What has to be true whenever pieces take a stretch's place. `Ledger.replace` has its callers
+// prove these, so they cover every route.
+import ./stretch { Stretch }
+
+// The pieces have each of the stretch's records once, and no others.
+pub spec fn keeps_every_record(whole: Stretch, pieces: [Stretch]) -> Bool {
+  pieces.size > 0
+    and pieces[0].start == whole.start
+    and pieces[pieces.size - 1].end == whole.end
+    and every i in 1..pieces.size { pieces[i - 1].end == pieces[i].start }
+    and every i in 0..pieces.size {
+      every j in 0..i { pieces[j].end <= pieces[i].start }
+    }
+}
+
+// While a lease lasts, no other caller can take a record from it or shorten it.
+pub spec fn respects_lease(whole: Stretch, piece: Stretch, caller: Str, now: Moment) -> Bool {
+  :claimed(lease) = whole.status else return true
+  if lease.worker == caller or now >= lease.expires_at { return true }
+
+  piece.start == whole.start
+    and piece.end == whole.end
+    and piece.status is :claimed(kept)
+    and kept.id == lease.id
+    and kept.worker == lease.worker
+    and kept.expires_at == lease.expires_at
+}
