@@ -1,24 +1,27 @@
-// The routes by which workers get work.
+// The routes by which workers get work and report on it.
 import error
 import json { Json }
 import server/http { Request, Response }
 import server/saved_state { Tx }
 import server/verbs { Verbs }
 import ./access { Worker }
-import ./record_keys { RecordKey }
+import ./ledger { Claim }
+import ./record_keys { Position, RecordKey }
 import ./state { database, Job, State }
-import ./stretch { Stretch }
+import ./stretch { OutsideClaim, Stretch }
 
 // This stops a worker that's stuck in a loop from claiming a whole job.
 const max_claims_per_worker = 100
 
 pub fn add_routes(edit router: http.Router<Text>) {
   router.write("POST /jobs/:job/claims", ask_for_work)
+  router.read("GET /claims", list_claims)
+  router.write("POST /claims/:id/progress", report_progress)
 }
 
 data Assignment { id: Text, start: Int, end: Int, lease_seconds: Int, keys: List<RecordKey> }
 
-type Answer = claimed(Assignment) | wait
+type Answer = claimed(Assignment) | wait | finished
 Answer is Json { tag = :member("status") }
 
 fn ask_for_work(worker: Worker, request: Request, job: Str) -> Response {
@@ -30,6 +33,7 @@ fn ask_for_work(worker: Worker, request: Request, job: Str) -> Response {
 fn find_work(edit state: State, edit tx: Tx, name: Str) -> Answer {
   job = error.found(state.jobs.get(name))
   if not job.is_started { return :wait }
+  if state.is_finished(name) { return :finished }
   if state.ledger.count_claims_of(tx.user_id) >= max_claims_per_worker {
     fail error.conflict("You hold too many claims.", code: "too_many_claims")
   }
@@ -46,4 +50,45 @@ fn assign(edit state: State, edit tx: Tx, name: Str, job: Job, waiting: Stretch)
   (start, end) = (pieces[0].start, pieces[0].end)
   keys = state.keys.between(name, start, end)
   Assignment { id, start, end, lease_seconds: job.lease_seconds, keys }
+}
+
+data ClaimView is Json { id: Text, job: Text, done_to: Int, end: Int }
+data Claims is Json { claims: List<ClaimView> }
+
+// A worker that has restarted finds here what it was working on.
+fn list_claims(worker: Worker, request: Request) -> Claims {
+  held = database.read(request, state => state.ledger.claims_of(worker.caller.id))
+  claims = held.map(one => {
+    lease = one.stretch.lease()
+    ClaimView { id: lease.id, job: one.job, done_to: lease.done_to, end: one.stretch.end }
+  })
+
+  Claims { claims }
+}
+
+data Progress is Json { done_to: Position }
+
+// What the worker still holds. The claim is over if the two are equal.
+data Remaining is Json { done_to: Int, end: Int }
+
+fn report_progress(worker: Worker, request: Request, id: Str, progress: Progress) -> Response {
+  database.write(request, worker.caller, (state, tx) => {
+    held = own_claim(state, tx, id)
+    expires_at = state.job(held.job).lease_end(tx.now)
+    advanced = held.stretch.advance(progress.done_to, expires_at) catch e { fail refusal(e) }
+    state.ledger.replace(held.job, held.stretch, [advanced], tx)
+    http.json_of(200, Remaining { done_to: progress.done_to, end: advanced.end })
+  })
+}
+
+fn own_claim(state: State, tx: Tx, id: Str) -> Claim {
+  state.ledger.find_claim(id, tx.user_id)
+    else fail error.new(404, "You hold no such claim, so stop work on it.", code: "claim_gone")
+}
+
+fn refusal(outside: OutsideClaim) -> error.Error {
+  error.conflict(
+    "Positions have to be in order, from {outside.done_to} to {outside.end}.",
+    code: "outside_claim",
+  )
 }

@@ -1,6 +1,6 @@
 import tasks
-import server/scenarios
-import ./scenes { ask, client, counts, operator, span, start_job, submit, with_server }
+import server/scenarios { kill, start }
+import ./scenes { Held, ask, client, counts, hold, operator, span, start_job, submit, with_server }
 
 with scenarios
 
@@ -42,5 +42,48 @@ test "one worker can't hold more than 100 claims" {
     for _ in 0..100 { expect ask("ann").status() == 200 }
     expect ask("ann").text_at("error") == "too_many_claims"
     expect span(ask("bo")) == "100..101"
+  })
+}
+
+test "progress is counted, and the last report finishes the job" {
+  with_server(() => {
+    start_job(10)
+    ann = hold("ann", "0..10")
+    for _ in 0..2 { expect ann.progress(4).body == `{"done_to":4,"end":10}` }
+    expect counts() == "0 waiting, 6 claimed, 4 done, 0 set aside"
+    expect operator().get("/jobs/j").json_at("is_finished") == "false"
+
+    expect ann.progress(10).body == `{"done_to":10,"end":10}`
+    expect counts() == "0 waiting, 0 claimed, 10 done, 0 set aside"
+    expect operator().get("/jobs/j").json_at("is_finished") == "true"
+    expect span(ask("bo")) == "finished"
+    expect ann.progress(10).text_at("error") == "claim_gone"
+  })
+}
+
+test "progress can't go back, leave the claim or come from another worker" {
+  with_server(() => {
+    start_job(10, stretch_size: 5)
+    ann = hold("ann", "0..5")
+    _ = ann.progress(3)
+    expect ann.progress(2).text_at("error") == "outside_claim"
+    expect ann.progress(6).text_at("error") == "outside_claim"
+    expect ann.progress(-1).status() == 400
+    expect Held { ..ann, worker: "bo" }.progress(5).text_at("error") == "claim_gone"
+    expect counts() == "5 waiting, 2 claimed, 3 done, 0 set aside"
+  })
+}
+
+test "a worker can list its own claims, even after the server's crash" {
+  with_server(() => {
+    start_job(10)
+    ann = hold("ann", "0..10")
+    _ = ann.progress(3)
+    kill()
+    start([])
+    listed = client("ann").get("/claims")
+    expect listed.int_at("claims.size") == 1 and listed.text_at("claims.0.id") == ann.id
+    expect listed.int_at("claims.0.done_to") == 3 and listed.int_at("claims.0.end") == 10
+    expect client("bo").get("/claims").int_at("claims.size") == 0
   })
 }

@@ -10,6 +10,7 @@ data StretchIndexes {
   state: store.Index<(Text, Text)>,  // by job and RecordState, with a total of the records in each
   waiting: store.Index<Text>,        // by job
   worker: store.Index<Text>,
+  lease_id: store.Index<Text>,
 }
 
 StretchIndexes is store.Indexes<(Text, Int), Stretch> {
@@ -21,7 +22,11 @@ StretchIndexes is store.Indexes<(Text, Int), Stretch> {
 
     match stretch.status {
       :waiting => @waiting.add(job)
-      :claimed(lease) => @worker.add(lease.worker)
+      :claimed(lease) => {
+        @worker.add(lease.worker)
+        @lease_id.add_unique(lease.id)
+      }
+      :done => {}
     }
   }
 }
@@ -51,6 +56,27 @@ pub fn Ledger.count_claims_of(self, worker: Str) -> Int {
   @stretches.count_by(it => it.worker, worker)
 }
 
+// A claimed stretch, and the job that it's in.
+pub data Claim { job: Text, stretch: Stretch }
+
+pub fn Ledger.claims_of(self, worker: Str) -> List<Claim> {
+  @stretches
+    .all_with_key(it => it.worker, worker)
+    .to_list()
+    .map((((job, _), stretch)) => Claim { job, stretch })
+}
+
+// Returns none if the claim has ended, or is another worker's.
+pub fn Ledger.find_claim(self, id: Str, worker: Str) -> Claim? {
+  claim if result is some(found) {
+    found.stretch.status is :claimed(lease) and lease.worker == worker
+  }
+
+  ((job, _), stretch) = try @stretches.find(it => it.lease_id, id)
+  if stretch.lease().worker != worker { return none }
+  Claim { job, stretch }
+}
+
 pub fn Ledger.next_waiting(self, job: Str) -> Stretch? {
   @stretches.all_with_key(it => it.waiting, job).limit(1).values().first()
 }
@@ -71,6 +97,7 @@ pub fn Ledger.replace(edit self, job: Str, whole: Stretch, pieces: [Stretch], tx
   require @stretches.get((job, whole.start)) == whole
   proved require promises.keeps_every_record(whole, pieces)
   proved require every piece in pieces { promises.respects_lease(whole, piece, tx.user_id, tx.now) }
+  proved require every piece in pieces { promises.respects_done(whole, piece, tx.user_id) }
   claim @has_only_put(old self, job, pieces)
   claim if (old self).is_whole() { @is_whole() }
 

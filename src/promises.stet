@@ -25,3 +25,18 @@ pub spec fn respects_lease(whole: Stretch, piece: Stretch, caller: Str, now: Mom
     and kept.worker == lease.worker
     and kept.expires_at == lease.expires_at
 }
+
+// A record that's done stays done, and only the worker that holds a record can make it done.
+pub spec fn respects_done(whole: Stretch, piece: Stretch, caller: Str) -> Bool {
+  every position in piece.start..piece.end {
+    if whole.state_of(position) is :done {
+      piece.state_of(position) is :done
+    } else {
+      piece.state_of(position) is not :done or is_held_by(whole, caller)
+    }
+  }
+}
+
+spec fn is_held_by(stretch: Stretch, worker: Str) -> Bool {
+  stretch.status is :claimed(lease) and lease.worker == worker
+}

@@ -17,6 +17,7 @@ data JobView is Json {
   stretch_size: Int,
   lease_seconds: Int,
   is_started: Bool,
+  is_finished: Bool,
   records: Int,
   waiting: Int,
   claimed: Int,
@@ -30,6 +31,7 @@ fn JobView.of(state: State, name: Str, job: Job) -> JobView {
     stretch_size: job.stretch_size,
     lease_seconds: job.lease_seconds,
     is_started: job.is_started,
+    is_finished: state.is_finished(name),
     records: state.ledger.size(name),
     waiting: state.ledger.count(name, :waiting),
     claimed: state.ledger.count(name, :claimed),

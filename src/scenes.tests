@@ -44,3 +44,17 @@ pub fn span(answer: Reply) -> Text {
   status = answer.text_at("status")
   if status == "claimed" { "{answer.int_at("start")}..{answer.int_at("end")}" } else { status }
 }
+
+// A claim, as the worker that holds it knows it.
+pub data Held { worker: Text, id: Text }
+
+// Has a worker ask for work, and expects it to be given these positions.
+pub fn hold(worker: Str, expected: Str) -> Held {
+  answer = ask(worker)
+  expect span(answer) == expected
+  Held { worker, id: answer.text_at("id") }
+}
+
+pub fn Held.progress(self, done_to: Int) -> Reply {
+  client(@worker).post("/claims/{@id}/progress", json.object().put("done_to", done_to).finish())
+}

@@ -34,6 +34,15 @@ pub type State {
 
 pub State is store.Tables
 
+// Returns a job that's known to exist, such as a claim's.
+pub fn State.job(self, name: Str) -> Job { @jobs.get(name) else panic("a job is never removed") }
+
+pub fn State.is_finished(self, name: Str) -> Bool {
+  @job(name).is_started
+    and @ledger.count(name, :waiting) == 0
+    and @ledger.count(name, :claimed) == 0
+}
+
 pub const database = saved_state.Database<State>.new()
 
 pub State is saved_state.Stored {

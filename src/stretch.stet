@@ -12,7 +12,7 @@ pub data Lease {
   expires_at: Moment,
 }
 
-pub type Status = waiting | claimed(Lease)
+pub type Status = waiting | claimed(Lease) | done
 
 // It has the records from `start` up to, but not including, `end`.
 pub data Stretch { start: Position, end: Position, status: Status }
@@ -20,7 +20,7 @@ pub data Stretch { start: Position, end: Position, status: Status }
 
 fn fits(status: Status, start: Position, end: Position) -> Bool {
   match status {
-    :waiting => true
+    :waiting | :done => true
     :claimed(lease) => start <= lease.done_to < end
   }
 }
@@ -32,7 +32,7 @@ pub fn Stretch.count(self, state: RecordState) -> Size {
   match (@status, state) {
     (:claimed(lease), :done) => lease.done_to - @start
     (:claimed(lease), :claimed) => @end - lease.done_to
-    (:waiting, :waiting) => @size()
+    (:waiting, :waiting) | (:done, :done) => @size()
     else => 0
   }
 }
@@ -41,8 +41,19 @@ pub fn Stretch.state_of(self, position: Int) -> RecordState {
   match @status {
     :waiting => :waiting
     :claimed(lease) => if position < lease.done_to { :done } else { :claimed }
+    :done => :done
   }
 }
+
+pub fn Stretch.lease(self) -> Lease {
+  require @status is :claimed(_)
+
+  :claimed(lease) = @status else panic("the stretch isn't claimed")
+  lease
+}
+
+// A report goes back on an earlier one, or is about records that its worker doesn't hold.
+pub data OutsideClaim { done_to: Position, end: Position }
 
 // Gives a worker the first records of a waiting stretch. The first piece is the claimed one.
 pub fn Stretch.hand_out(
@@ -62,6 +73,23 @@ pub fn Stretch.hand_out(
   var pieces: List<Stretch> = [Stretch { ..self, end, status: :claimed(lease) }]
   @add_part(edit pieces, end, @end, :waiting)
   pieces
+}
+
+// Takes its worker's word that the records before `done_to` are done, and renews the lease.
+pub fn Stretch.advance(self, done_to: Position, expires_at: Moment) -> Stretch {
+  require @status is :claimed(_)
+  claim succeeds == (@lease().done_to <= done_to <= @end)
+  claim if succeeds {
+    all_are([result], @start, done_to, :done) and all_are([result], done_to, @end, :claimed)
+  }
+
+  lease = @lease()
+  if not (lease.done_to <= done_to <= @end) {
+    fail OutsideClaim { done_to: lease.done_to, end: @end }
+  }
+
+  if done_to == @end { return Stretch { ..self, status: :done } }
+  Stretch { ..self, status: :claimed(Lease { ..lease, done_to, expires_at }) }
 }
 
 // Adds the part of this stretch from `start` to `end`, unless that's empty.
