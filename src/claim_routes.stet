@@ -8,7 +8,7 @@ import ./access { Worker }
 import ./ledger { Claim }
 import ./record_keys { Position, RecordKey }
 import ./state { database, Job, State }
-import ./stretch { OutsideClaim, Stretch }
+import ./stretch { OutsideClaim, Reason, Stretch }
 
 // This stops a worker that's stuck in a loop from claiming a whole job.
 const max_claims_per_worker = 100
@@ -17,6 +17,7 @@ pub fn add_routes(edit router: http.Router<Text>) {
   router.write("POST /jobs/:job/claims", ask_for_work)
   router.read("GET /claims", list_claims)
   router.write("POST /claims/:id/progress", report_progress)
+  router.write("POST /claims/:id/failure", report_failure)
 }
 
 data Assignment { id: Text, start: Int, end: Int, lease_seconds: Int, keys: List<RecordKey> }
@@ -38,7 +39,7 @@ fn find_work(edit state: State, edit tx: Tx, name: Str) -> Answer {
     fail error.conflict("You hold too many claims.", code: "too_many_claims")
   }
 
-  waiting = state.ledger.next_waiting(name) else return :wait
+  waiting = state.ledger.next_waiting(name, tx.user_id) else return :wait
   :claimed(assign(edit state, edit tx, name, job, waiting))
 }
 
@@ -78,6 +79,20 @@ fn report_progress(worker: Worker, request: Request, id: Str, progress: Progress
     advanced = held.stretch.advance(progress.done_to, expires_at) catch e { fail refusal(e) }
     state.ledger.replace(held.job, held.stretch, [advanced], tx)
     http.json_of(200, Remaining { done_to: progress.done_to, end: advanced.end })
+  })
+}
+
+data FailedBatch is Json { done_to: Position, failed_to: Position, reason: Reason }
+
+fn report_failure(worker: Worker, request: Request, id: Str, batch: FailedBatch) -> Response {
+  database.write(request, worker.caller, (state, tx) => {
+    held = own_claim(state, tx, id)
+    pieces = held.stretch.fail_batch(batch.done_to, batch.failed_to, batch.reason) catch e {
+      fail refusal(e)
+    }
+
+    state.ledger.replace(held.job, held.stretch, pieces, tx)
+    http.empty(204)
   })
 }
 

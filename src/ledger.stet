@@ -8,7 +8,7 @@ import ./stretch { RecordState, Stretch }
 
 data StretchIndexes {
   state: store.Index<(Text, Text)>,  // by job and RecordState, with a total of the records in each
-  waiting: store.Index<Text>,        // by job
+  waiting: store.Index<(Text, Text)>,  // by job and the worker that it failed on alone, or ""
   worker: store.Index<Text>,
   lease_id: store.Index<Text>,
 }
@@ -21,12 +21,12 @@ StretchIndexes is store.Indexes<(Text, Int), Stretch> {
     }
 
     match stretch.status {
-      :waiting => @waiting.add(job)
+      :waiting => @waiting.add((job, stretch.first_failure?.worker else ""))
       :claimed(lease) => {
         @worker.add(lease.worker)
         @lease_id.add_unique(lease.id)
       }
-      :done => {}
+      :done | :set_aside(_) => {}
     }
   }
 }
@@ -77,8 +77,14 @@ pub fn Ledger.find_claim(self, id: Str, worker: Str) -> Claim? {
   Claim { job, stretch }
 }
 
-pub fn Ledger.next_waiting(self, job: Str) -> Stretch? {
-  @stretches.all_with_key(it => it.waiting, job).limit(1).values().first()
+// Returns a stretch that this worker hasn't failed on. A record that needs a second opinion comes
+// first, so that the operator hears of it early, and then the rest in order.
+pub fn Ledger.next_waiting(self, job: Str, worker: Str) -> Stretch? {
+  // The two ranges leave out the worker's own failures, of which a broken worker may have millions.
+  earlier = @stretches.all_by(it => it.waiting).after((job, "")).before((job, worker))
+  later = @stretches.all_by(it => it.waiting).under(job).after((job, worker))
+  untried = @stretches.all_with_key(it => it.waiting, (job, ""))
+  earlier.first()?.value() else later.first()?.value() else untried.first()?.value()
 }
 
 // Adds waiting records to the end of a job.
@@ -98,6 +104,7 @@ pub fn Ledger.replace(edit self, job: Str, whole: Stretch, pieces: [Stretch], tx
   proved require promises.keeps_every_record(whole, pieces)
   proved require every piece in pieces { promises.respects_lease(whole, piece, tx.user_id, tx.now) }
   proved require every piece in pieces { promises.respects_done(whole, piece, tx.user_id) }
+  proved require every piece in pieces { promises.respects_failures(whole, piece, tx.user_id) }
   claim @has_only_put(old self, job, pieces)
   claim if (old self).is_whole() { @is_whole() }
 

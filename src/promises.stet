@@ -37,6 +37,21 @@ pub spec fn respects_done(whole: Stretch, piece: Stretch, caller: Str) -> Bool {
   }
 }
 
+// A failure comes only from the worker that holds the record, and setting a record aside takes an
+// earlier failure on another worker.
+pub spec fn respects_failures(whole: Stretch, piece: Stretch, caller: Str) -> Bool {
+  if piece.status is :set_aside(second) {
+    return is_held_by(whole, caller)
+      and second.worker == caller
+      and whole.end - whole.start == 1
+      and whole.first_failure is some(first)
+      and first.worker != caller
+  }
+
+  first = piece.first_failure else return true
+  whole.first_failure == first or (is_held_by(whole, caller) and first.worker == caller)
+}
+
 spec fn is_held_by(stretch: Stretch, worker: Str) -> Bool {
   stretch.status is :claimed(lease) and lease.worker == worker
 }

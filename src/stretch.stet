@@ -12,16 +12,25 @@ pub data Lease {
   expires_at: Moment,
 }
 
-pub type Status = waiting | claimed(Lease) | done
+pub type Reason = Text where it.size <= 4_096
+
+// A worker's report that a record failed when it was tried alone.
+pub data Failure { worker: Text, reason: Reason }
+
+// A record that's set aside has its second failure here.
+pub type Status = waiting | claimed(Lease) | done | set_aside(Failure)
 
 // It has the records from `start` up to, but not including, `end`.
-pub data Stretch { start: Position, end: Position, status: Status }
-  where start < end and fits(status, start, end)
+pub data Stretch { start: Position, end: Position, status: Status, first_failure: Failure? = none }
+  where start < end
+    and (first_failure is none or end - start == 1)
+    and fits(status, start, end, first_failure)
 
-fn fits(status: Status, start: Position, end: Position) -> Bool {
+fn fits(status: Status, start: Position, end: Position, first_failure: Failure?) -> Bool {
   match status {
     :waiting | :done => true
     :claimed(lease) => start <= lease.done_to < end
+    :set_aside(second) => first_failure is some(first) and first.worker != second.worker
   }
 }
 
@@ -32,7 +41,7 @@ pub fn Stretch.count(self, state: RecordState) -> Size {
   match (@status, state) {
     (:claimed(lease), :done) => lease.done_to - @start
     (:claimed(lease), :claimed) => @end - lease.done_to
-    (:waiting, :waiting) | (:done, :done) => @size()
+    (:waiting, :waiting) | (:done, :done) | (:set_aside(_), :set_aside) => @size()
     else => 0
   }
 }
@@ -42,6 +51,7 @@ pub fn Stretch.state_of(self, position: Int) -> RecordState {
     :waiting => :waiting
     :claimed(lease) => if position < lease.done_to { :done } else { :claimed }
     :done => :done
+    :set_aside(_) => :set_aside
   }
 }
 
@@ -71,7 +81,7 @@ pub fn Stretch.hand_out(
   end = @start + min(most, @size())
   lease = Lease { id, worker, done_to: @start, expires_at }
   var pieces: List<Stretch> = [Stretch { ..self, end, status: :claimed(lease) }]
-  @add_part(edit pieces, end, @end, :waiting)
+  add_part(edit pieces, end, @end, :waiting)
   pieces
 }
 
@@ -84,23 +94,89 @@ pub fn Stretch.advance(self, done_to: Position, expires_at: Moment) -> Stretch {
   }
 
   lease = @lease()
-  if not (lease.done_to <= done_to <= @end) {
-    fail OutsideClaim { done_to: lease.done_to, end: @end }
-  }
+  if not (lease.done_to <= done_to <= @end) { fail @outside_claim() }
 
   if done_to == @end { return Stretch { ..self, status: :done } }
   Stretch { ..self, status: :claimed(Lease { ..lease, done_to, expires_at }) }
 }
 
-// Adds the part of this stretch from `start` to `end`, unless that's empty.
-fn Stretch.add_part(
+// Ends a claim whose worker finished the records before `done_to`, and then failed on the batch
+// from there to `failed_to`.
+pub fn Stretch.fail_batch(
   self,
-  edit pieces: List<Stretch>,
-  start: Position,
-  end: Position,
-  status: Status,
-) {
+  done_to: Position,
+  failed_to: Position,
+  reason: Reason,
+) -> List<Stretch> {
+  require @status is :claimed(_)
+  claim succeeds == (@lease().done_to <= done_to < failed_to <= @end)
+  claim if succeeds {
+    all_are(result, @start, done_to, :done) and all_are(result, failed_to, @end, :waiting)
+  }
+
+  // The batch is set aside exactly when it's one record that has failed on another worker.
+  spec is_second = failed_to - done_to == 1 and @has_failed_elsewhere(@lease().worker)
+  claim if succeeds {
+    all_are(result, done_to, failed_to, if is_second { :set_aside } else { :waiting })
+  }
+
+  // The failure is held against a record exactly when that was the whole batch.
+  claim if succeeds {
+    every piece in result {
+      (piece.first_failure is not none) == (piece.start == done_to and failed_to - done_to == 1)
+    }
+  }
+
+  // No record of the batch is tried again in one of more than half the size, rounded up.
+  claim if succeeds {
+    every piece in result {
+      if piece.start < failed_to and done_to < piece.end {
+        2 * piece.size() <= failed_to - done_to + 1
+      }
+    }
+  }
+
+  lease = @lease()
+  if not (lease.done_to <= done_to < failed_to <= @end) { fail @outside_claim() }
+
+  var pieces = List<Stretch>()
+  add_part(edit pieces, @start, done_to, :done)
+  if failed_to - done_to == 1 {
+    pieces.push(@failed_alone(done_to, Failure { worker: lease.worker, reason }))
+  } else {
+    add_halves(edit pieces, done_to, failed_to)
+  }
+
+  add_part(edit pieces, failed_to, @end, :waiting)
+  pieces
+}
+
+fn Stretch.failed_alone(self, position: Position, take failure: Failure) -> Stretch {
+  if @first_failure is some(first) and first.worker != failure.worker {
+    return Stretch { ..self, status: :set_aside(failure) }
+  }
+
+  Stretch { start: position, end: position + 1, status: :waiting, first_failure: failure }
+}
+
+fn Stretch.outside_claim(self) -> OutsideClaim {
+  OutsideClaim { done_to: @lease().done_to, end: @end }
+}
+
+// A claim never spans two stretches, so the halves are tried apart.
+fn add_halves(edit pieces: List<Stretch>, start: Position, end: Position) {
+  middle = start + (end - start) / 2
+  add_part(edit pieces, start, middle, :waiting)
+  add_part(edit pieces, middle, end, :waiting)
+}
+
+// Adds the records from `start` to `end` as a piece, unless there are none.
+fn add_part(edit pieces: List<Stretch>, start: Position, end: Position, status: Status) {
   if start < end { pieces.push(Stretch { start, end, status }) }
+}
+
+spec fn Stretch.has_failed_elsewhere(self, worker: Str) -> Bool {
+  @first_failure is some(first) and first.worker != worker
 }
 
 // Whether the pieces give this state to each record from `start` to `end`.
