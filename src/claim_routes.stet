@@ -6,6 +6,7 @@ import server/saved_state { Tx }
 import server/verbs { Verbs }
 import ./access { Worker }
 import ./ledger { Claim }
+import ./pace
 import ./record_keys { Position, RecordKey }
 import ./state { database, Job, State }
 import ./stretch { OutsideClaim, Reason, Stretch }
@@ -17,6 +18,7 @@ pub fn add_routes(edit router: http.Router<Text>) {
   router.write("POST /jobs/:job/claims", ask_for_work)
   router.read("GET /claims", list_claims)
   router.write("POST /claims/:id/progress", report_progress)
+  router.write("POST /claims/:id/split", confirm_split)
   router.write("POST /claims/:id/failure", report_failure)
 }
 
@@ -39,18 +41,28 @@ fn find_work(edit state: State, edit tx: Tx, name: Str) -> Answer {
     fail error.conflict("You hold too many claims.", code: "too_many_claims")
   }
 
-  waiting = state.ledger.next_waiting(name, tx.user_id) else return :wait
+  waiting = state.ledger.next_waiting(name, tx.user_id) else {
+    ask_for_split(edit state, tx, name, job)
+    return :wait
+  }
+
   :claimed(assign(edit state, edit tx, name, job, waiting))
 }
 
 fn assign(edit state: State, edit tx: Tx, name: Str, job: Job, waiting: Stretch) -> Assignment {
   id = tx.new_id()
-  pieces = waiting.hand_out(id, tx.user_id, job.stretch_size, job.lease_end(tx.now))
+  pieces = waiting.hand_out(id, tx.user_id, job.stretch_size, tx.now, job.lease_end(tx.now))
   state.ledger.replace(name, waiting, pieces, tx)
 
   (start, end) = (pieces[0].start, pieces[0].end)
   keys = state.keys.between(name, start, end)
   Assignment { id, start, end, lease_seconds: job.lease_seconds, keys }
+}
+
+fn ask_for_split(edit state: State, tx: Tx, name: Str, job: Job) {
+  patience = Duration.from_seconds(job.slow_seconds)
+  slowest = pace.claim_to_split(state.ledger.claimed_in(name), tx.now, patience) else return
+  state.ledger.replace(name, slowest, [slowest.want_split()], tx)
 }
 
 data ClaimView is Json { id: Text, job: Text, done_to: Int, end: Int }
@@ -69,8 +81,9 @@ fn list_claims(worker: Worker, request: Request) -> Claims {
 
 data Progress is Json { done_to: Position }
 
-// What the worker still holds. The claim is over if the two are equal.
-data Remaining is Json { done_to: Int, end: Int }
+// What the worker still holds. The claim is over if the two are equal. `split_at` asks the
+// worker to give up the records from there on.
+data Remaining is Json { done_to: Int, end: Int, split_at: Int? = none }
 
 fn report_progress(worker: Worker, request: Request, id: Str, progress: Progress) -> Response {
   database.write(request, worker.caller, (state, tx) => {
@@ -78,7 +91,21 @@ fn report_progress(worker: Worker, request: Request, id: Str, progress: Progress
     expires_at = state.job(held.job).lease_end(tx.now)
     advanced = held.stretch.advance(progress.done_to, expires_at) catch e { fail refusal(e) }
     state.ledger.replace(held.job, held.stretch, [advanced], tx)
-    http.json_of(200, Remaining { done_to: progress.done_to, end: advanced.end })
+
+    split_at = pace.proposed_split(advanced)
+    http.json_of(200, Remaining { done_to: progress.done_to, end: advanced.end, split_at })
+  })
+}
+
+data Split is Json { done_to: Position, at: Position }
+
+fn confirm_split(worker: Worker, request: Request, id: Str, split: Split) -> Response {
+  database.write(request, worker.caller, (state, tx) => {
+    held = own_claim(state, tx, id)
+    expires_at = state.job(held.job).lease_end(tx.now)
+    pieces = held.stretch.split(split.done_to, split.at, expires_at) catch e { fail refusal(e) }
+    state.ledger.replace(held.job, held.stretch, pieces, tx)
+    http.json_of(200, Remaining { done_to: split.done_to, end: split.at })
   })
 }
 

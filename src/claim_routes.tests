@@ -1,5 +1,5 @@
 import tasks
-import server/scenarios { kill, start }
+import server/scenarios { kill, start, wait }
 import ./scenes { Held, ask, client, counts, hold, operator, span, start_job, submit, with_server }
 
 with scenarios
@@ -134,5 +134,67 @@ test "a failed batch has to be inside what's left of the claim, and is counted o
     expect ann.fail_batch(2, 3).status() == 204
     expect ann.fail_batch(2, 3).text_at("error") == "claim_gone"
     expect counts() == "8 waiting, 0 claimed, 2 done, 0 set aside"
+  })
+}
+
+test "an idle worker gets the end of a slow claim, from the point that its owner confirms" {
+  with_server(() => {
+    start_job(100)
+    ann = hold("ann", "0..100")
+    wait(20s)
+    expect ann.progress(10).body == `{"done_to":10,"end":100}`  // Nobody is idle yet.
+
+    expect span(ask("bo")) == "wait"
+    expect ann.progress(20).body == `{"done_to":20,"end":100,"split_at":60}`
+    expect span(ask("bo")) == "wait"
+    expect counts() == "0 waiting, 80 claimed, 20 done, 0 set aside"
+
+    // Ann already has a batch under way that reaches 70.
+    expect ann.split(20, 70).body == `{"done_to":20,"end":70}`
+    expect ann.progress(71).text_at("error") == "outside_claim"
+    expect ann.progress(30).body == `{"done_to":30,"end":70}`
+    _ = hold("bo", "70..100")
+  })
+}
+
+test "a split can't hand over what's done, or take back what was given up" {
+  with_server(() => {
+    start_job(10)
+    ann = hold("ann", "0..10")
+    _ = ann.progress(4)
+    for _ in 0..2 { expect ann.split(4, 8).status() == 200 }
+    for (done_to, at) in [(3, 3), (4, 3), (6, 5), (4, 9)] {
+      expect ann.split(done_to, at).text_at("error") == "outside_claim"
+    }
+
+    expect Held { ..ann, worker: "bo" }.split(4, 5).text_at("error") == "claim_gone"
+    expect counts() == "2 waiting, 4 claimed, 4 done, 0 set aside"
+  })
+}
+
+test "a worker can give a whole claim back, and a record's failure isn't forgotten" {
+  with_server(() => {
+    start_job(1)
+    _ = hold("ann", "0..1").fail_batch(0, 1)
+    expect hold("bo", "0..1").split(0, 0).body == `{"done_to":0,"end":0}`
+    expect span(ask("ann")) == "wait"
+    _ = hold("cy", "0..1").fail_batch(0, 1)
+    expect counts() == "0 waiting, 0 claimed, 0 done, 1 set aside"
+  })
+}
+
+test "when a split races a report past its point, only one is taken" {
+  with_server(() => {
+    start_job(10)
+    ann = hold("ann", "0..10")
+    replies = simulate(only: [], () => tasks.map_index(3, i => match i {
+      0 => ann.split(2, 5)
+      1 => ann.progress(7)
+      else => ask("bo")
+    }))
+
+    is_split = replies[0].status() == 200
+    expect replies.first_items(2).map(reply => reply.status()).sorted() == [200, 409]
+    expect span(replies[2]) == "wait" or (is_split and span(replies[2]) == "5..10")
   })
 }

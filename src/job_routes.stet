@@ -18,7 +18,12 @@ pub fn add_routes(edit router: http.Router<Text>) {
   router.write("POST /jobs/:job/start", start_job)
 }
 
-data NewJob is Json { name: JobName, stretch_size: PageSize = 1_000, lease_seconds: Seconds = 60 }
+data NewJob is Json {
+  name: JobName,
+  stretch_size: PageSize = 1_000,
+  lease_seconds: Seconds = 60,
+  slow_seconds: Seconds = 10,
+}
 
 fn create(operator: Operator, request: Request, new: NewJob) -> Response {
   database.write(request, operator, (state, _) => {
@@ -26,7 +31,12 @@ fn create(operator: Operator, request: Request, new: NewJob) -> Response {
       fail error.conflict("A job has that name.", code: "name_taken")
     }
 
-    job = Job { stretch_size: new.stretch_size, lease_seconds: new.lease_seconds }
+    job = Job {
+      stretch_size: new.stretch_size,
+      lease_seconds: new.lease_seconds,
+      slow_seconds: new.slow_seconds,
+    }
+
     state.jobs.insert(new.name, job)
     Created(new).respond()
   })

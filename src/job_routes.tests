@@ -19,6 +19,7 @@ test "a job's name and settings are checked" {
     `{"name":"a","stretch_size":0}`,
     `{"name":"a","stretch_size":5001}`,
     `{"name":"a","lease_seconds":0}`,
+    `{"name":"a","slow_seconds":0}`,
   )
   with_server(() => { expect operator().post("/jobs", body).status() == 400 })
 }

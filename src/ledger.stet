@@ -11,6 +11,7 @@ data StretchIndexes {
   waiting: store.Index<(Text, Text)>,  // by job and the worker that it failed on alone, or ""
   worker: store.Index<Text>,
   lease_id: store.Index<Text>,
+  expiry: store.Index<(Text, Moment)>,  // by job and the end of the lease
 }
 
 StretchIndexes is store.Indexes<(Text, Int), Stretch> {
@@ -25,6 +26,7 @@ StretchIndexes is store.Indexes<(Text, Int), Stretch> {
       :claimed(lease) => {
         @worker.add(lease.worker)
         @lease_id.add_unique(lease.id)
+        @expiry.add((job, lease.expires_at))
       }
       :done | :set_aside(_) => {}
     }
@@ -64,6 +66,10 @@ pub fn Ledger.claims_of(self, worker: Str) -> List<Claim> {
     .all_with_key(it => it.worker, worker)
     .to_list()
     .map((((job, _), stretch)) => Claim { job, stretch })
+}
+
+pub fn Ledger.claimed_in(self, job: Str) -> List<Stretch> {
+  @stretches.all_by(it => it.expiry).under(job).values()
 }
 
 // Returns none if the claim has ended, or is another worker's.

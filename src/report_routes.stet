@@ -16,6 +16,7 @@ data JobView is Json {
   name: Text,
   stretch_size: Int,
   lease_seconds: Int,
+  slow_seconds: Int,
   is_started: Bool,
   is_finished: Bool,
   records: Int,
@@ -30,6 +31,7 @@ fn JobView.of(state: State, name: Str, job: Job) -> JobView {
     name,
     stretch_size: job.stretch_size,
     lease_seconds: job.lease_seconds,
+    slow_seconds: job.slow_seconds,
     is_started: job.is_started,
     is_finished: state.is_finished(name),
     records: state.ledger.size(name),

@@ -63,3 +63,8 @@ pub fn Held.fail_batch(self, done_to: Int, failed_to: Int) -> Reply {
   batch = json.object().put("done_to", done_to).put("failed_to", failed_to)
   client(@worker).post("/claims/{@id}/failure", batch.put("reason", "crash on {@worker}").finish())
 }
+
+pub fn Held.split(self, done_to: Int, at: Int) -> Reply {
+  split = json.object().put("done_to", done_to).put("at", at).finish()
+  client(@worker).post("/claims/{@id}/split", split)
+}

@@ -1,5 +1,6 @@
 // A stretch is a run of neighboring records that are treated alike. Whatever happens to one is a
 // pure function here, which returns the pieces that take its place in the ledger.
+import ./promises
 import ./record_keys { Position }
 
 pub type RecordState = waiting | claimed | done | set_aside
@@ -9,7 +10,9 @@ pub data Lease {
   id: Text,
   worker: Text,
   done_to: Position,  // The stretch's records before this one are done.
+  claimed_at: Moment,
   expires_at: Moment,
+  is_split_wanted: Bool = false,  // An idle worker would take the end.
 }
 
 pub type Reason = Text where it.size <= 4_096
@@ -71,6 +74,7 @@ pub fn Stretch.hand_out(
   id: Str,
   worker: Str,
   most: Size,
+  now: Moment,
   expires_at: Moment,
 ) -> List<Stretch> {
   require @status is :waiting, most > 0
@@ -79,7 +83,7 @@ pub fn Stretch.hand_out(
   claim all_are(result, @start + most, @end, :waiting)
 
   end = @start + min(most, @size())
-  lease = Lease { id, worker, done_to: @start, expires_at }
+  lease = Lease { id, worker, done_to: @start, claimed_at: now, expires_at }
   var pieces: List<Stretch> = [Stretch { ..self, end, status: :claimed(lease) }]
   add_part(edit pieces, end, @end, :waiting)
   pieces
@@ -98,6 +102,48 @@ pub fn Stretch.advance(self, done_to: Position, expires_at: Moment) -> Stretch {
 
   if done_to == @end { return Stretch { ..self, status: :done } }
   Stretch { ..self, status: :claimed(Lease { ..lease, done_to, expires_at }) }
+}
+
+// Notes that an idle worker wants the end of this claim, which stays with its worker for now.
+pub fn Stretch.want_split(self) -> Stretch {
+  require @status is :claimed(_)
+
+  Stretch { ..self, status: :claimed(Lease { ..@lease(), is_split_wanted: true }) }
+}
+
+// Takes its worker's word that the records before `done_to` are done, and that it will never touch
+// those from `at` on. It may give up all that's left, or nothing.
+pub fn Stretch.split(self, done_to: Position, at: Position, expires_at: Moment) -> List<Stretch> {
+  require @status is :claimed(_)
+  claim succeeds == (@lease().done_to <= done_to <= at <= @end)
+  claim if succeeds {
+    all_are(result, @start, done_to, :done)
+      and all_are(result, done_to, at, :claimed)
+      and all_are(result, at, @end, :waiting)
+  }
+
+  // What the worker may still process stays under its own claim.
+  claim if succeeds {
+    every piece in result {
+      if piece.status is :claimed(kept) {
+        kept.id == @lease().id and kept.worker == @lease().worker
+      }
+    }
+  }
+
+  lease = @lease()
+  if not (lease.done_to <= done_to <= at <= @end) { fail @outside_claim() }
+
+  var pieces = List<Stretch>()
+  if done_to < at {
+    kept = Lease { ..lease, done_to, expires_at, is_split_wanted: false }
+    pieces.push(Stretch { ..self, end: at, status: :claimed(kept) })
+  } else {
+    add_part(edit pieces, @start, at, :done)
+  }
+
+  if at < @end { pieces.push(Stretch { ..self, start: at, status: :waiting }) }
+  pieces
 }
 
 // Ends a claim whose worker finished the records before `done_to`, and then failed on the batch
@@ -124,6 +170,15 @@ pub fn Stretch.fail_batch(
   claim if succeeds {
     every piece in result {
       (piece.first_failure is not none) == (piece.start == done_to and failed_to - done_to == 1)
+    }
+  }
+
+  // Ledger.replace needs these, and they're much quicker to prove here than at its call.
+  claim if succeeds { promises.keeps_every_record(self, result) }
+  claim if succeeds {
+    every piece in result {
+      promises.respects_done(self, piece, @lease().worker)
+        and promises.respects_failures(self, piece, @lease().worker)
     }
   }
 
