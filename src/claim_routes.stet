@@ -14,6 +14,9 @@ import ./stretch { OutsideClaim, Reason, Stretch }
 // This stops a worker that's stuck in a loop from claiming a whole job.
 const max_claims_per_worker = 100
 
+// This keeps one change short. The next request for work ends any others.
+const max_lapses_per_request = 100
+
 pub fn add_routes(edit router: http.Router<Text>) {
   router.write("POST /jobs/:job/claims", ask_for_work)
   router.read("GET /claims", list_claims)
@@ -37,7 +40,9 @@ fn find_work(edit state: State, edit tx: Tx, name: Str) -> Answer {
   job = error.found(state.jobs.get(name))
   if not job.is_started { return :wait }
   if state.is_finished(name) { return :finished }
-  if state.ledger.count_claims_of(tx.user_id) >= max_claims_per_worker {
+
+  end_lapsed_claims(edit state, edit tx, name)
+  if state.ledger.count_claims(name, tx.user_id) >= max_claims_per_worker {
     fail error.conflict("You hold too many claims.", code: "too_many_claims")
   }
 
@@ -47,6 +52,18 @@ fn find_work(edit state: State, edit tx: Tx, name: Str) -> Answer {
   }
 
   :claimed(assign(edit state, edit tx, name, job, waiting))
+}
+
+// A claim only lapses when someone asks for work, so until then a late report still counts.
+fn end_lapsed_claims(edit state: State, edit tx: Tx, name: Str) {
+  for _ in 0..max_lapses_per_request {
+    held = state.ledger.next_to_expire(name) else return
+    lease = held.lease()
+    if tx.now < lease.expires_at { return }
+
+    state.ledger.replace(name, held, held.lapse(), tx)
+    tx.log_after_commit("{lease.worker} went silent on {lease.done_to}..{held.end} of {name}")
+  }
 }
 
 fn assign(edit state: State, edit tx: Tx, name: Str, job: Job, waiting: Stretch) -> Assignment {

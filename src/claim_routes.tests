@@ -198,3 +198,55 @@ test "when a split races a report past its point, only one is taken" {
     expect span(replies[2]) == "wait" or (is_split and span(replies[2]) == "5..10")
   })
 }
+
+test "a silent worker keeps its claim for the lease, and then loses what it hasn't reported" {
+  with_server(() => {
+    start_job(10)
+    ann = hold("ann", "0..10")
+    wait(59s)
+    _ = ann.progress(2)
+    wait(59s)
+    expect span(ask("bo")) == "wait"
+    wait(1s)
+    _ = hold("bo", "2..6")
+    expect ann.progress(10).text_at("error") == "claim_gone"
+    expect counts() == "4 waiting, 4 claimed, 2 done, 0 set aside"
+  })
+}
+
+test "a late report counts if nobody has asked for work" {
+  with_server(() => {
+    start_job(10)
+    ann = hold("ann", "0..10")
+    wait(1h)
+    expect ann.progress(2).status() == 200
+    expect span(ask("bo")) == "wait"
+  })
+}
+
+test "silence neither counts as a failure nor clears one" {
+  with_server(() => {
+    start_job(1)
+    _ = hold("ann", "0..1").fail_batch(0, 1)
+    for worker in ["bo", "cy"] {
+      _ = hold(worker, "0..1")
+      wait(60s)
+    }
+
+    expect span(ask("ann")) == "wait"
+    expect counts() == "1 waiting, 0 claimed, 0 done, 0 set aside"
+  })
+}
+
+test "a worker's limit counts neither another job's claims nor those that have run out" {
+  with_server(() => {
+    start_job(100, stretch_size: 1)
+    _ = operator().post("/jobs", `{"name":"k"}`)
+    _ = operator().post("/jobs/k/keys", `{"from":0,"keys":["a"]}`)
+    _ = operator().post("/jobs/k/start", "")
+    for _ in 0..100 { expect ask("ann").status() == 200 }
+    expect span(client("ann").post("/jobs/k/claims", "")) == "0..1"
+    wait(60s)
+    _ = hold("ann", "0..1")
+  })
+}

@@ -9,7 +9,7 @@ import ./stretch { RecordState, Stretch }
 data StretchIndexes {
   state: store.Index<(Text, Text)>,  // by job and RecordState, with a total of the records in each
   waiting: store.Index<(Text, Text)>,  // by job and the worker that it failed on alone, or ""
-  worker: store.Index<Text>,
+  worker: store.Index<(Text, Text)>,  // by worker and job
   lease_id: store.Index<Text>,
   expiry: store.Index<(Text, Moment)>,  // by job and the end of the lease
 }
@@ -24,7 +24,7 @@ StretchIndexes is store.Indexes<(Text, Int), Stretch> {
     match stretch.status {
       :waiting => @waiting.add((job, stretch.first_failure?.worker else ""))
       :claimed(lease) => {
-        @worker.add(lease.worker)
+        @worker.add((lease.worker, job))
         @lease_id.add_unique(lease.id)
         @expiry.add((job, lease.expires_at))
       }
@@ -54,8 +54,8 @@ pub fn Ledger.count(self, job: Str, state: RecordState) -> Size {
   @stretches.sum_by(it => it.state, (job, state.name))
 }
 
-pub fn Ledger.count_claims_of(self, worker: Str) -> Int {
-  @stretches.count_by(it => it.worker, worker)
+pub fn Ledger.count_claims(self, job: Str, worker: Str) -> Int {
+  @stretches.count_by(it => it.worker, (worker, job))
 }
 
 // A claimed stretch, and the job that it's in.
@@ -63,13 +63,19 @@ pub data Claim { job: Text, stretch: Stretch }
 
 pub fn Ledger.claims_of(self, worker: Str) -> List<Claim> {
   @stretches
-    .all_with_key(it => it.worker, worker)
+    .all_by(it => it.worker)
+    .under(worker)
     .to_list()
     .map((((job, _), stretch)) => Claim { job, stretch })
 }
 
 pub fn Ledger.claimed_in(self, job: Str) -> List<Stretch> {
   @stretches.all_by(it => it.expiry).under(job).values()
+}
+
+// Returns the claimed stretch whose lease ends first.
+pub fn Ledger.next_to_expire(self, job: Str) -> Stretch? {
+  @stretches.all_by(it => it.expiry).under(job).first()?.value()
 }
 
 // Returns none if the claim has ended, or is another worker's.

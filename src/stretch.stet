@@ -206,6 +206,23 @@ pub fn Stretch.fail_batch(
   pieces
 }
 
+// Ends a claim whose lease has run out. A bad record may have killed the worker, so what's left is
+// halved. But so may a bad network, so no failure is counted.
+pub fn Stretch.lapse(self) -> List<Stretch> {
+  require @status is :claimed(_)
+  claim all_are(result, @start, @lease().done_to, :done)
+  claim all_are(result, @lease().done_to, @end, :waiting)
+  claim every piece in result { piece.first_failure == @first_failure }
+
+  if @size() == 1 { return [Stretch { ..self, status: :waiting }] }
+
+  done_to = @lease().done_to
+  var pieces = List<Stretch>()
+  add_part(edit pieces, @start, done_to, :done)
+  add_halves(edit pieces, done_to, @end)
+  pieces
+}
+
 fn Stretch.failed_alone(self, position: Position, take failure: Failure) -> Stretch {
   if @first_failure is some(first) and first.worker != failure.worker {
     return Stretch { ..self, status: :set_aside(failure) }
