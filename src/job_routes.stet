@@ -8,9 +8,9 @@ import ./record_keys { DuplicateKey, Position, RecordKey }
 import ./state { database, max_page_size, Job, JobName, PageSize, Seconds }
 
 // This has room for a full page of the longest keys, even if JSON escapes every byte.
-const large_body = http.Options { max_body: 16 << 20, cpu: 5s }
+pub const large_body = http.Options { max_body: 16 << 20, cpu: 5s }
 
-type KeyPage = List<RecordKey> where 1 <= it.size <= max_page_size
+pub type KeyPage = List<RecordKey> where 1 <= it.size <= max_page_size
 
 pub fn add_routes(edit router: http.Router<Text>) {
   router.write("POST /jobs", create)

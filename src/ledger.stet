@@ -54,6 +54,27 @@ pub fn Ledger.count(self, job: Str, state: RecordState) -> Size {
   @stretches.sum_by(it => it.state, (job, state.name))
 }
 
+// Returns the stretch that has one of a job's records.
+pub fn Ledger.stretch_at(self, job: Str, position: Position) -> Stretch {
+  require position < @size(job)
+
+  @stretches.all().under(job).through((job, position)).reversed().first()?.value()
+    else panic("each record is in a stretch")
+}
+
+// Returns a page of the stretches that have records in this state.
+pub fn Ledger.page(
+  self,
+  job: Str,
+  state: RecordState,
+  cursor: Str,
+  limit: Int,
+) -> store.Page<Stretch> {
+  @stretches
+    .all_with_key(it => it.state, (job, state.name))
+    .page(cursor, limit, (_, stretch) => some(copy stretch))
+}
+
 pub fn Ledger.count_claims(self, job: Str, worker: Str) -> Int {
   @stretches.count_by(it => it.worker, (worker, job))
 }

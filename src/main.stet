@@ -12,12 +12,14 @@ import ./access
 import ./claim_routes
 import ./job_routes
 import ./report_routes
+import ./set_aside_routes
 import ./state { database }
 
 fn add_routes(edit router: http.Router<Text>) {
   job_routes.add_routes(edit router)
   claim_routes.add_routes(edit router)
   report_routes.add_routes(edit router)
+  set_aside_routes.add_routes(edit router)
   router.health("/healthz", () => true)
 }
 

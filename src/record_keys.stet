@@ -32,6 +32,10 @@ pub fn RecordKeys.position_of(self, job: Str, key: Str) -> Position? {
   position
 }
 
+pub fn RecordKeys.at(self, job: Str, position: Position) -> RecordKey {
+  @rows.get((job, position)) else panic("each record in the ledger has a key")
+}
+
 // Returns the keys from `start` up to, but not including, `end`.
 pub fn RecordKeys.between(self, job: Str, start: Position, end: Position) -> List<RecordKey> {
   @rows.all().from((job, start)).before((job, end)).values()

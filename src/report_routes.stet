@@ -10,7 +10,7 @@ pub fn add_routes(edit router: http.Router<Text>) {
   router.read("GET /jobs/:job", show_job)
 }
 
-data Paging is http.Query { cursor: Text = "", limit: PageSize = 100 }
+pub data Paging is http.Query { cursor: Text = "", limit: PageSize = 100 }
 
 data JobView is Json {
   name: Text,

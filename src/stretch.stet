@@ -1,5 +1,6 @@
 // A stretch is a run of neighboring records that are treated alike. Whatever happens to one is a
 // pure function here, which returns the pieces that take its place in the ledger.
+import json { Json }
 import ./promises
 import ./record_keys { Position }
 
@@ -18,7 +19,7 @@ pub data Lease {
 pub type Reason = Text where it.size <= 4_096
 
 // A worker's report that a record failed when it was tried alone.
-pub data Failure { worker: Text, reason: Reason }
+pub data Failure is Json { worker: Text, reason: Reason }
 
 // A record that's set aside has its second failure here.
 pub type Status = waiting | claimed(Lease) | done | set_aside(Failure)
@@ -56,6 +57,11 @@ pub fn Stretch.state_of(self, position: Int) -> RecordState {
     :done => :done
     :set_aside(_) => :set_aside
   }
+}
+
+pub fn Stretch.failures(self) -> List<Failure> {
+  first = @first_failure else return []
+  if @status is :set_aside(second) { [first, second] } else { [first] }
 }
 
 pub fn Stretch.lease(self) -> Lease {
@@ -221,6 +227,14 @@ pub fn Stretch.lapse(self) -> List<Stretch> {
   add_part(edit pieces, @start, done_to, :done)
   add_halves(edit pieces, done_to, @end)
   pieces
+}
+
+// Its failures were before the fix, so they no longer count.
+pub fn Stretch.rerun(self) -> Stretch {
+  require @status is :set_aside(_)
+  claim result.status is :waiting and result.first_failure is none
+
+  Stretch { start: @start, end: @end, status: :waiting }
 }
 
 fn Stretch.failed_alone(self, position: Position, take failure: Failure) -> Stretch {
