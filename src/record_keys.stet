@@ -49,3 +49,8 @@ pub fn RecordKeys.append(edit self, job: Str, keys: [RecordKey]) {
     @rows.insert((job, start + index), key)
   }
 }
+
+// Whether every key in `before` is still there, in the same place.
+pub fn RecordKeys.extends(self, before: RecordKeys) -> Bool {
+  @rows.all_old_rows(before.rows, _ => false)
+}

@@ -3,11 +3,16 @@ import error
 import json { Json }
 import server/http { Request, SignedIn }
 import server/verbs { Verbs }
+import ./access { Operator }
+import ./record_keys { RecordKey }
 import ./state { database, Job, PageSize, State }
+import ./stretch { Failure, RecordState, Stretch }
 
 pub fn add_routes(edit router: http.Router<Text>) {
   router.read("GET /jobs", list_jobs)
   router.read("GET /jobs/:job", show_job)
+  router.read("GET /jobs/:job/record", show_record)
+  router.read("GET /jobs/:job/stretches/:state", list_stretches)
 }
 
 pub data Paging is http.Query { cursor: Text = "", limit: PageSize = 100 }
@@ -54,4 +59,64 @@ fn list_jobs(_: SignedIn<Text>, request: Request, paging: Paging) -> JobPage {
 
 fn show_job(_: SignedIn<Text>, request: Request, job: Str) -> JobView {
   database.read(request, state => JobView.of(state, job, error.found(state.jobs.get(job))))
+}
+
+data WantedRecord is http.Query { key: RecordKey }
+
+data RecordView is Json {
+  position: Int,
+  state: RecordState,
+  worker: Text?,
+  failures: List<Failure>,
+}
+
+fn show_record(_: Operator, request: Request, job: Str, wanted: WantedRecord) -> RecordView {
+  database.read(request, saved => {
+    position = error.found(saved.keys.position_of(job, wanted.key))
+    stretch = saved.ledger.stretch_at(job, position)
+    state = stretch.state_of(position)
+    RecordView { position, state, worker: holder(stretch, state), failures: stretch.failures() }
+  })
+}
+
+data StretchView is Json {
+  start: Int,
+  end: Int,
+  first_key: RecordKey,
+  worker: Text?,
+  failures: List<Failure>,
+}
+
+data StretchPage is Json { stretches: List<StretchView>, next: Text? }
+
+// This shows what a job that hasn't finished is waiting for.
+fn list_stretches(
+  _: Operator,
+  request: Request,
+  job: Str,
+  state: RecordState,
+  paging: Paging,
+) -> StretchPage {
+  database.read(request, saved => {
+    if not saved.jobs.has(job) { fail error.not_found() }
+
+    page = saved.ledger.page(job, state, paging.cursor, paging.limit)
+    stretches = page.items.map(stretch => {
+      // A claim's records are done up to some point, and claimed from there on.
+      start = if state is :claimed { stretch.lease().done_to } else { stretch.start }
+      StretchView {
+        start,
+        end: start + stretch.count(state),
+        first_key: saved.keys.at(job, start),
+        worker: holder(stretch, state),
+        failures: stretch.failures(),
+      }
+    })
+
+    StretchPage { stretches, next: page.next }
+  })
+}
+
+fn holder(stretch: Stretch, state: RecordState) -> Text? {
+  if state is :claimed { stretch.lease().worker } else { none }
 }

@@ -1,5 +1,5 @@
 import server/scenarios
-import ./scenes { counts, operator, submit, with_server }
+import ./scenes { client, counts, hold, operator, start_job, submit, with_server }
 
 with scenarios
 
@@ -15,5 +15,36 @@ test "submitted records are waiting, and jobs are listed in pages" {
     expect first.int_at("jobs.size") == 1 and first.int_at("jobs.0.records") == 11
     second = operator().get("/jobs?cursor={first.text_at("next")}")
     expect second.text_at("jobs.0.name") == "k" and second.int_at("jobs.0.records") == 0
+  })
+}
+
+fn shown(path: Str) -> Text { operator().get("/jobs/j/{path}").body }
+
+test "a record is found by its key" {
+  with_server(() => {
+    start_job(5, stretch_size: 4)
+    _ = hold("ann", "0..4").progress(2)
+    expect shown("record?key=k1") == `{"position":1,"state":"done","failures":[]}`
+    expect shown("record?key=k2") == `{"position":2,"state":"claimed","worker":"ann","failures":[]}`
+    expect shown("record?key=k4") == `{"position":4,"state":"waiting","failures":[]}`
+    expect operator().get("/jobs/j/record?key=k5").status() == 404
+    expect client("ann").get("/jobs/j/record?key=k1").status() == 403
+  })
+}
+
+test "the operator can see who holds what, and what needs a second worker" {
+  with_server(() => {
+    expect operator().get("/jobs/j/stretches/done").status() == 404
+    start_job(5, stretch_size: 4)
+    _ = hold("ann", "0..4").progress(2)
+    _ = hold("bo", "4..5").fail_batch(4, 5)
+    expect shown("stretches/done")
+      == `{"stretches":[{"start":0,"end":2,"first_key":"k0","failures":[]}]}`
+    expect shown("stretches/claimed")
+      == `{"stretches":[{"start":2,"end":4,"first_key":"k2","worker":"ann","failures":[]}]}`
+    waiting = operator().get("/jobs/j/stretches/waiting")
+    expect waiting.text_at("stretches.0.failures.0.worker") == "bo"
+    expect operator().get("/jobs/j/stretches/lost").status() == 404
+    expect client("ann").get("/jobs/j/stretches/done").status() == 403
   })
 }

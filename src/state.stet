@@ -48,9 +48,19 @@ pub const database = saved_state.Database<State>.new()
 
 pub State is saved_state.Stored {
   // This runs after every change, whichever route made it.
-  fn rules(before: State, after: State, edit _tx: Tx) {
+  fn rules(before: State, after: State, edit tx: Tx) {
+    // A new field won't compile until it's listed here.
+    State { jobs, keys, ledger } = after
+
+    kept_keys = tx.keeps_rule("a submitted key never changes", keys.extends(before.keys))
+    proved require kept_keys
+
+    all_remain = jobs.all_changes(before.jobs, (_, _, job) => job is not none)
+    kept_jobs = tx.keeps_rule("a job is never removed", all_remain)
+    proved require kept_jobs
+
     // Every record is in exactly one stretch.
-    proved require if before.ledger.is_whole() { after.ledger.is_whole() }
+    proved require if before.ledger.is_whole() { ledger.is_whole() }
   }
 }
 

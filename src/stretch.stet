@@ -5,6 +5,7 @@ import ./promises
 import ./record_keys { Position }
 
 pub type RecordState = waiting | claimed | done | set_aside
+pub RecordState is Json
 
 // A worker's hold on the stretch that it has claimed.
 pub data Lease {
