@@ -1,0 +1,182 @@
+// Compares the whole server with a plain model, which keeps a state for each record and knows
+// nothing of stretches.
+import json
+import server/scenarios { wait }
+import ./scenes { Held, ask, counts, operator, span, start_job, with_server }
+
+const record_count = 7
+const lease_seconds = 60
+
+type Name = ann | bo | cy
+type Few = Int where 0 <= it <= 3
+type Index = Int where 0 <= it < record_count
+
+// `back` picks a claim, counting from the latest, which may have ended. `done` is how many more
+// records are reported done, and `size` is how many after those are kept or have failed.
+type Step =
+  | ask_for_work(Name)
+  | progress(back: Few, done: Few)
+  | split(back: Few, done: Few, size: Few)
+  | fail_batch(back: Few, done: Few, size: Few)
+  | fail_alone(Name)
+  | pause
+  | rerun(Index)
+
+data Record { state: Text = "waiting", failed_on: List<Text> = [] }
+data Hold { held: Held, done_to: Int, end: Int, renewed_at: Int }
+
+data Model {
+  records: List<Record> = List.filled(record_count, Record {}),
+  holds: List<Hold> = [],
+  seconds: Int = 0,
+}
+
+fn Model.mark(edit self, start: Int, end: Int, state: Str) {
+  for position in start..end { @records[position].state = state }
+}
+
+// The hold's worker has finished up to `done_to`, and keeps the records from there to `end`.
+fn Model.settle(edit self, index: Int, done_to: Int, end: Int) {
+  hold = copy @holds[index]
+  @mark(hold.done_to, done_to, "done")
+  @mark(end, hold.end, "waiting")
+  @holds[index] = Hold { ..hold, done_to, end, renewed_at: @seconds }
+}
+
+fn Record.is_open_to(self, worker: Str) -> Bool {
+  @state == "waiting" and not @failed_on.has(worker)
+}
+
+// Returns whether the worker got a claim.
+fn Model.ask_for_work(edit self, worker: Str) -> Bool {
+  for index in 0..@holds.size {
+    done_to = @holds[index].done_to
+    if @seconds - @holds[index].renewed_at >= lease_seconds { @settle(index, done_to, done_to) }
+  }
+
+  answer = ask(worker)
+  if not @records.any(record => record.is_open_to(worker)) {
+    is_over = @records.all(record => record.state == "done" or record.state == "set_aside")
+    expect span(answer) == if is_over { "finished" } else { "wait" }
+    return false
+  }
+
+  (start, end) = (answer.int_at("start"), answer.int_at("end"))
+  expect start < end and @records[start..end].all(record => record.is_open_to(worker))
+  expect answer.json_at("keys") == json.encode(List.filled_by(end - start, i => "k{start + i}"))
+  @mark(start, end, "claimed")
+  held = Held { worker, id: answer.text_at("id") }
+  @holds.push(Hold { held, done_to: start, end, renewed_at: @seconds })
+  true
+}
+
+// The status of a report that reaches as far as `position`.
+fn Hold.status_for(self, position: Int, accepted: Int) -> Int {
+  if @done_to == @end { 404 } else if position > @end { 409 } else { accepted }
+}
+
+fn Model.progress(edit self, index: Int, done: Int) {
+  hold = copy @holds.get(index) else return
+  status = hold.held.progress(hold.done_to + done).status()
+  expect status == hold.status_for(hold.done_to + done, 200)
+  if status == 200 { @settle(index, hold.done_to + done, hold.end) }
+}
+
+fn Model.split(edit self, index: Int, done: Int, size: Int) {
+  hold = copy @holds.get(index) else return
+  done_to = hold.done_to + done
+  status = hold.held.split(done_to, done_to + size).status()
+  expect status == hold.status_for(done_to + size, 200)
+  if status == 200 { @settle(index, done_to, done_to + size) }
+}
+
+fn Model.fail_batch(edit self, index: Int, done: Int, size: Int) {
+  hold = copy @holds.get(index) else return
+  done_to = hold.done_to + done
+  status = hold.held.fail_batch(done_to, done_to + size).status()
+  expect status == hold.status_for(done_to + size, if size == 0 { 409 } else { 204 })
+  if status != 204 { return }
+
+  @settle(index, done_to, done_to)
+  if size == 1 {
+    edit record = @records[done_to]
+    record.failed_on.push_unique(hold.held.worker)
+    if record.failed_on.size == 2 { record.state = "set_aside" }
+  }
+}
+
+fn Model.rerun(edit self, position: Int) {
+  status = operator().post("/jobs/j/rerun", "\{\"keys\":[\"k{position}\"]}").status()
+  expect status == if @records[position].state == "set_aside" { 204 } else { 409 }
+  if status == 204 { @records[position] = Record {} }
+}
+
+fn Model.take_step(edit self, step: Step) {
+  latest = @holds.size - 1
+  match step {
+    :ask_for_work(worker) => _ = @ask_for_work(worker.name)
+    :progress(back, done) => @progress(latest - back, done)
+    :split(back, done, size) => @split(latest - back, done, size)
+    :fail_batch(back, done, size) => @fail_batch(latest - back, done, size)
+    :fail_alone(worker) => if @ask_for_work(worker.name) { @fail_batch(latest + 1, 0, 1) }
+    :pause => @pause(35)  // One pause is inside a lease, and two are past it.
+    :rerun(position) => @rerun(position)
+  }
+}
+
+fn Model.pause(edit self, seconds: Int) {
+  wait(Duration.from_seconds(seconds))
+  @seconds += seconds
+}
+
+fn Model.compare(self) {
+  for position, record in @records {
+    expect operator().get("/jobs/j/record?key=k{position}").text_at("state") == record.state
+  }
+
+  expect counts()
+    == ["waiting", "claimed", "done", "set_aside"]
+      .map(state => "{@records.count(record => record.state == state)} {state.replace("_", " ")}")
+      .join(", ")
+}
+
+// Two workers try each claim as one batch, which fails if it has a bad record.
+fn Model.run_to_end(edit self, bad: [Index]) {
+  @pause(lease_seconds)
+  for _ in 0..3 * record_count {
+    for worker in ["ann", "bo"] {
+      if not @ask_for_work(worker) { continue }
+
+      latest = @holds.size - 1
+      (start, end) = (@holds[latest].done_to, @holds[latest].end)
+      if bad.any(position => start <= position < end) {
+        @fail_batch(latest, 0, end - start)
+      } else {
+        @progress(latest, end - start)
+      }
+    }
+  }
+}
+
+test "the server agrees with the model, and two workers can always finish the job" (
+  steps: List<Step>,
+  bad: List<Index>,
+) with scenarios {
+  set_time_limit(5m)
+  with_server(() => {
+    start_job(record_count, stretch_size: 4)
+    var model = Model {}
+    for step in steps {
+      model.take_step(step)
+      model.compare()
+    }
+
+    before = copy model.records
+    model.run_to_end(bad)
+    model.compare()
+    for position, was in before {
+      is_bad = was.state == "set_aside" or (was.state != "done" and bad.has(position))
+      expect model.records[position].state == if is_bad { "set_aside" } else { "done" }
+    }
+  })
+}
