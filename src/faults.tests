@@ -1,0 +1,92 @@
+// Tries the server with crashes, a bad disk, and requests that nobody planned.
+import tasks
+import server/access_test { Customer }
+import server/request_search
+import server/scenarios { Reply }
+import ./scenes { ask, client, counts, hold, operator, span, start_job, with_server }
+
+with scenarios
+
+// Each call has its own idempotency key, so sending it again is a retry.
+fn post_once(name: Str, path: Str, body: Str) -> Reply {
+  client(name).with_header("idempotency-key", path.replace("/", "-")).post(path, body)
+}
+
+test "whatever fails, a retried page of keys is added once" {
+  with_server(() => {
+    _ = operator().post("/jobs", `{"name":"j"}`)
+    page = `{"from":0,"keys":["a","b"]}`
+    _ = simulate(() => post_once("olga", "/jobs/j/keys", page))
+    expect post_once("olga", "/jobs/j/keys", page).int_at("records") == 2
+    expect counts() == "2 waiting, 0 claimed, 0 done, 0 set aside"
+    _ = operator().post("/jobs/j/start", "")
+    expect ask("ann").json_at("keys") == `["a","b"]`
+  })
+}
+
+// The lease is long enough to outlast any outage that's simulated.
+fn start_patient_job() {
+  _ = operator().post("/jobs", `{"name":"j","stretch_size":4,"lease_seconds":86400}`)
+  _ = operator().post("/jobs/j/keys", `{"from":0,"keys":["a","b","c","d"]}`)
+  _ = operator().post("/jobs/j/start", "")
+}
+
+test "whatever fails, two workers are never given the same records" {
+  with_server(() => {
+    start_patient_job()
+    names = ["ann", "bo"]
+    firsts = simulate(() => tasks.map_index(2, i => post_once(names[i], "/jobs/j/claims", "")))
+    retries = names.map(name => post_once(name, "/jobs/j/claims", ""))
+    expect retries.map(reply => span(reply)).sorted() == ["0..4", "wait"]
+    for i, first in firsts {
+      if first.end is :status(200) { expect first.body == retries[i].body }
+    }
+  })
+}
+
+test "whatever fails, a split is saved whole or not at all, and is kept once it's confirmed" {
+  with_server(() => {
+    start_patient_job()
+    ann = hold("ann", "0..4")
+    reply = simulate(() => ann.split(1, 3))
+    split = "1 waiting, 2 claimed, 1 done, 0 set aside"
+    unsplit = "0 waiting, 4 claimed, 0 done, 0 set aside"
+    expect counts() == split or (counts() == unsplit and reply.end is not :status(200))
+    expect ann.split(1, 3).status() == 200
+    _ = hold("bo", "3..4")
+  })
+}
+
+test "whatever fails, one worker's retried failure doesn't set a record aside" {
+  with_server(() => {
+    start_patient_job()
+    path = "/claims/{hold("ann", "0..4").id}/failure"
+    batch = `{"done_to":3,"failed_to":4,"reason":"crash"}`
+    _ = simulate(() => post_once("ann", path, batch))
+    expect post_once("ann", path, batch).status() == 204
+    expect counts() == "1 waiting, 0 claimed, 3 done, 0 set aside"
+    _ = hold("bo", "3..4").fail_batch(3, 4)
+    expect counts() == "0 waiting, 0 claimed, 3 done, 1 set aside"
+  })
+}
+
+// Passes through every route, so that the search has working requests to vary. Everyone shares the
+// one job, so only the first call sets it up.
+fn set_up(_name: Str) -> Customer {
+  if operator().get("/jobs/j").status() == 404 {
+    start_job(6)
+    ann = hold("ann", "0..6")
+    _ = ann.progress(1)
+    _ = ann.split(1, 4)
+    _ = ann.fail_batch(1, 2)
+    _ = hold("bo", "1..2").fail_batch(1, 2)
+    _ = operator().post("/jobs/j/rerun", `{"keys":["k1"]}`)
+    _ = hold("ann", "1..2")
+  }
+
+  Customer { people: [operator(), client("ann"), client("bo")] }
+}
+
+test "no sequence of requests breaks a rule or causes a panic" (seed: request_search.Seed) {
+  request_search.run(with_server, seed, set_up)
+}
