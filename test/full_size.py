@@ -1,0 +1,170 @@
+#!/usr/bin/env python3
+"""Runs the built server through a large job, and then through the largest requests allowed.
+
+The job has half a million records, unless an argument gives another number.
+"""
+import http.client
+import itertools
+import json
+import os
+import subprocess
+import sys
+import time
+from concurrent.futures import ThreadPoolExecutor
+
+RECORDS = int(sys.argv[1]) if len(sys.argv) > 1 else 500_000
+PAGE = 5_000
+WORKERS = ["ann", "bo", "cy", "slow"]
+PORT = int(os.environ["PORT"])
+
+
+def token(name):
+    return f"{name}-0123456789abcdef"
+
+
+class Client:
+    def __init__(self, name):
+        self.headers = {"authorization": f"Bearer {token(name)}", "content-type": "application/json"}
+        self.connection = http.client.HTTPConnection("127.0.0.1", PORT, timeout=60)
+
+    def call(self, method, path, body=None):
+        self.connection.request(method, path, body and json.dumps(body), self.headers)
+        response = self.connection.getresponse()
+        text = response.read()
+        assert response.status < 300, (method, path, response.status, text)
+        return json.loads(text) if text else None
+
+    def get(self, path):
+        return self.call("GET", path)
+
+    def post(self, path, body=None):
+        return self.call("POST", path, body)
+
+
+def start_server():
+    settings = {
+        "DATA": "data",
+        "OPERATOR_TOKENS": f"olga:{token('olga')}",
+        "WORKER_TOKENS": ",".join(f"{name}:{token(name)}" for name in WORKERS),
+    }
+    server = subprocess.Popen(
+        [os.environ["PROGRAM"]], env=os.environ | settings,
+        stdout=subprocess.PIPE, stderr=open("server.log", "a"))
+    assert server.stdout.readline().startswith(b"ready"), open("server.log").read()
+    return server
+
+
+def key_at(position):
+    return f"S{position:09}"
+
+
+def work(name, bad, conversions):
+    """Converts records until the job is finished, and returns how many splits it confirmed."""
+    client, splits = Client(name), 0
+    batch_size, pause = (10, 0.2) if name == "slow" else (500, 0)
+    deadline = time.monotonic() + 600
+    while (claim := client.post("/jobs/big/claims"))["status"] != "finished":
+        assert time.monotonic() < deadline, "the job didn't finish"
+        if claim["status"] == "wait":
+            time.sleep(0.05)
+            continue
+
+        path, done_to, end = f"/claims/{claim['id']}", claim["start"], claim["end"]
+        while done_to < end:
+            batch_end = min(done_to + batch_size, end)
+            keys = claim["keys"][done_to - claim["start"]:batch_end - claim["start"]]
+            time.sleep(pause)
+            if bad.intersection(keys):
+                failure = {"done_to": done_to, "failed_to": batch_end, "reason": "crash"}
+                client.post(f"{path}/failure", failure)
+                break
+
+            for key in keys:
+                conversions[int(key[1:])] += 1
+            done_to = batch_end
+            at = client.post(f"{path}/progress", {"done_to": done_to}).get("split_at")
+            if at is not None:
+                end = client.post(f"{path}/split", {"done_to": done_to, "at": at})["end"]
+                splits += 1
+    return splits
+
+
+def submit_large_job():
+    operator = Client("olga")
+    operator.post("/jobs", {"name": "big", "stretch_size": PAGE, "slow_seconds": 1})
+    for start in range(0, RECORDS, PAGE):
+        keys = [key_at(position) for position in range(start, min(start + PAGE, RECORDS))]
+        operator.post("/jobs/big/keys", {"from": start, "keys": keys})
+    operator.post("/jobs/big/start")
+
+
+def run_large_job():
+    bad = {key_at(position) for position in [0, RECORDS // 3, RECORDS // 3 + 1, RECORDS - 1]}
+    conversions = bytearray(RECORDS)
+    with ThreadPoolExecutor(len(WORKERS)) as pool:
+        splits = sum(pool.map(lambda name: work(name, bad, conversions), WORKERS))
+    assert splits > 0, "the slow worker was never relieved"
+
+    operator = Client("olga")
+    listed = [record["key"] for record in operator.get("/jobs/big/set-aside")["records"]]
+    assert listed == sorted(bad), listed
+    assert conversions.count(1) == RECORDS - len(bad)
+
+    operator.post("/jobs/big/rerun", {"keys": listed})
+    work("ann", set(), conversions)
+    assert conversions.count(1) == RECORDS, "a record was skipped, or converted twice"
+    assert operator.get("/jobs/big")["done"] == RECORDS
+
+
+def send_largest_requests():
+    """JSON takes six bytes for each of these control characters."""
+    operator, ann, bo = Client("olga"), Client("ann"), Client("bo")
+    keys = [f"{position:04}".ljust(256, "\1") for position in range(PAGE)]
+    operator.post("/jobs", {"name": "wide", "stretch_size": PAGE})
+    operator.post("/jobs/wide/keys", {"from": 0, "keys": keys})
+    operator.post("/jobs/wide/start")
+
+    claim = ann.post("/jobs/wide/claims")
+    assert claim["keys"] == keys
+    ann.post(f"/claims/{claim['id']}/split", {"done_to": 0, "at": 0})
+
+    # A converter that fails on everything leaves the longest list of records to fix.
+    for worker in itertools.cycle([ann, bo]):
+        claim = worker.post("/jobs/wide/claims")
+        if claim["status"] == "finished":
+            break
+        if claim["status"] == "claimed":
+            failure = {"done_to": claim["start"], "failed_to": claim["end"], "reason": "\1" * 4096}
+            worker.post(f"/claims/{claim['id']}/failure", failure)
+
+    lists = [("set-aside", "records", "key"), ("stretches/set_aside", "stretches", "first_key")]
+    for route, field, key in lists:
+        listed, cursor = [], ""
+        while cursor is not None:
+            page = operator.get(f"/jobs/wide/{route}?limit={PAGE}&cursor={cursor}")
+            listed += [item[key] for item in page[field]]
+            cursor = page.get("next")
+        assert listed == keys
+
+    operator.post("/jobs/wide/rerun", {"keys": keys})
+    assert operator.get("/jobs/wide")["waiting"] == PAGE
+
+
+def timed(step):
+    began = time.monotonic()
+    result = step()
+    print(f"{step.__name__}: {time.monotonic() - began:.1f} s", flush=True)
+    return result
+
+
+server = start_server()
+try:
+    timed(submit_large_job)
+    server.kill()
+    server.wait()
+    server = timed(start_server)
+    timed(run_large_job)
+    timed(send_largest_requests)
+finally:
+    server.kill()
+    server.wait()
