@@ -141,11 +141,7 @@ pub fn Ledger.replace(edit self, job: Str, whole: Stretch, pieces: [Stretch], tx
   claim @has_only_put(old self, job, pieces)
   claim if (old self).is_whole() { @is_whole() }
 
-  for done, piece in pieces {
-    invariant @has_only_put(old self, job, pieces[..done])
-
-    @stretches.put((job, piece.start), piece)
-  }
+  for piece in pieces { @stretches.put((job, piece.start), piece) }
 
   proof stays_whole(old self, self, job, whole, pieces)
 }
