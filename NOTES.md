@@ -17,3 +17,24 @@
 4. A record is done only when the worker that holds it says so, and then it stays done.
 5. The keys that I submitted stay as I submitted them, and no key is in a job twice.
 6. A bad record doesn't hold up the good ones: with two working workers, a job finishes.
+
+## Other rules
+- A claim is slow once it has lasted `slow_seconds` and, at its pace so far, needs longer than that
+  again. Each request that finds no work marks one slow claim, the one that would finish last, and
+  its owner is asked for half of what it has left.
+- The end that a split releases goes to whoever asks next, and a worker may split unasked.
+- A record that has failed alone is handed out ahead of other work, and never to the worker that it
+  failed on. With only one worker, it waits, and the job doesn't finish.
+- A failure releases the rest of its claim too.
+- A lapsed claim's unreported records go back in two halves, and the log names the worker. A record
+  that silently kills every worker ends up alone, and is offered again until someone reports on it.
+- A claim lapses only when some worker asks its job for work. Until then it counts as claimed, and a
+  late report is accepted.
+- Leases go by the server's clock, so setting that forward ends them early.
+- A report can't go back on an earlier one: a lower `done_to` is refused.
+- A rerun forgets a record's failures, and reopens a finished job. Workers have to ask again.
+- A page of keys or a rerun is taken whole or not at all.
+- Keys are compared byte for byte, and needn't be sorted. Two jobs may have the same key.
+- A worker may hold 100 claims in a job. An operator can't act as a worker, and a token that's in
+  both lists is a worker's.
+- Every operator and worker may use every job. A job is never paused or removed.
