@@ -1,5 +1,5 @@
 import tasks
-import server/scenarios { kill, start, wait }
+import server/scenarios { kill, move_clock, power_loss, start, wait }
 import ./scenes { Held, ask, client, counts, hold, operator, span, start_job, submit, with_server }
 
 with scenarios
@@ -211,6 +211,109 @@ test "a silent worker keeps its claim for the lease, and then loses what it hasn
     _ = hold("bo", "2..6")
     expect ann.progress(10).text_at("error") == "claim_gone"
     expect counts() == "4 waiting, 4 claimed, 2 done, 0 set aside"
+  })
+}
+
+type Renewal = never_renewed | by_progress | by_split | by_declining_a_split
+
+test "a lease lasts just as long as its worker was told, from the claim or the latest report" {
+  seconds = each(2, 45, 600, 86_400)
+  renewal = each(Renewal.all)
+  with_server(() => {
+    start_job(10, lease_seconds: seconds)
+    answer = ask("ann")
+    expect answer.int_at("lease_seconds") == seconds
+    ann = Held { worker: "ann", id: answer.text_at("id") }
+
+    almost = Duration.from_seconds(seconds) - 500ms
+    if renewal is not :never_renewed { wait(almost) }
+    match renewal {
+      :never_renewed => {}
+      :by_progress => expect ann.progress(0).status() == 200
+      :by_split => {
+        expect ann.split(0, 8).status() == 200
+        _ = hold("cy", "8..10").progress(10)
+      }
+      :by_declining_a_split => expect ann.split(0, 10).status() == 200
+    }
+
+    // Her own request for more work neither shortens the lease nor renews it.
+    wait(almost)
+    for worker in ["ann", "bo"] { expect span(ask(worker)) == "wait" }
+    wait(500ms)
+    expect ask("bo").int_at("start") == 0
+    expect ann.progress(1).text_at("error") == "claim_gone"
+  })
+}
+
+test "each job's claims have that job's lease" {
+  with_server(() => {
+    start_job(1, lease_seconds: 600)
+    _ = operator().post("/jobs", `{"name":"k","lease_seconds":5}`)
+    _ = operator().post("/jobs/k/keys", `{"from":0,"keys":["a"]}`)
+    _ = operator().post("/jobs/k/start", "")
+    long = hold("ann", "0..1")
+    short = client("ann").post("/jobs/k/claims", "")
+    expect short.int_at("lease_seconds") == 5 and short.json_at("keys") == `["a"]`
+    expect long.progress(0).status() == 200
+    expect Held { worker: "ann", id: short.text_at("id") }.progress(0).status() == 200
+
+    wait(5s)
+    expect span(client("bo").post("/jobs/k/claims", "")) == "0..1"
+    expect span(ask("bo")) == "wait"
+  })
+}
+
+test "a renewed lease outlasts a power failure, and isn't lengthened by it" {
+  with_server(() => {
+    start_job(2, lease_seconds: 600)
+    ann = hold("ann", "0..2")
+    wait(500s)
+    _ = ann.progress(1)
+    wait(300s)
+    power_loss()
+    start([])
+    wait(290s)
+    expect span(ask("bo")) == "wait"
+    wait(10s)
+    _ = hold("bo", "1..2")
+  })
+}
+
+test "setting the clock back doesn't cut a lease short" {
+  back = each(30s, 1h)
+  with_server(() => {
+    start_job(2)
+    ann = hold("ann", "0..2")
+    move_clock(-back)
+    expect ann.progress(1).status() == 200
+    wait(59s)
+    expect span(ask("bo")) == "wait"
+  })
+}
+
+test "when a late report races a request for work, the records go to only one worker" {
+  with_server(() => {
+    start_job(2)
+    ann = hold("ann", "0..2")
+    wait(60s)
+    replies = simulate(only: [], () => {
+      tasks.map_index(2, i => if i == 0 { ann.progress(1) } else { ask("bo") })
+    })
+
+    outcome = "{replies[0].status()} {span(replies[1])}"
+    expect outcome == "200 wait" or outcome == "404 0..1"
+  })
+}
+
+test "more lapsed claims than one request ends are all taken back" {
+  with_server(() => {
+    start_job(101, stretch_size: 1)
+    for _ in 0..100 { expect ask("ann").status() == 200 }
+    _ = hold("bo", "100..101")
+    wait(60s)
+    for _ in 0..2 { expect ask("cy").text_at("status") == "claimed" }
+    expect counts() == "99 waiting, 2 claimed, 0 done, 0 set aside"
   })
 }
 
