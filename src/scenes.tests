@@ -3,7 +3,7 @@ import json
 import server/scenarios { Reply, TestClient, as_user }
 import ./main
 
-fn token(name: Str) -> Text { "{name}-0123456789abcdef" }
+pub fn token(name: Str) -> Text { "{name}-0123456789abcdef" }
 
 pub fn with_server(scene: fn()) {
   workers = ["ann", "bo", "cy"].map(name => "{name}:{token(name)}").join(",")
