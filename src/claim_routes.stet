@@ -7,9 +7,10 @@ import server/verbs { Verbs }
 import ./access { Worker }
 import ./ledger { Claim }
 import ./pace
-import ./record_keys { Position, RecordKey }
+import ./record_keys { RecordKey }
 import ./state { database, Job, State }
-import ./stretch { OutsideClaim, Reason, Stretch }
+import ./stretch { OutsideClaim, Stretch }
+import ./worker_reports { FailedBatch, Progress, Report, Split }
 
 // This stops a worker that's stuck in a loop from claiming a whole job.
 const max_claims_per_worker = 100
@@ -96,46 +97,43 @@ fn list_claims(worker: Worker, request: Request) -> Claims {
   Claims { claims }
 }
 
-data Progress is Json { done_to: Position }
-
 // What the worker still holds. The claim is over if the two are equal. `split_at` asks the
 // worker to give up the records from there on.
 data Remaining is Json { done_to: Int, end: Int, split_at: Int? = none }
 
 fn report_progress(worker: Worker, request: Request, id: Str, progress: Progress) -> Response {
+  report = Report(id, :progress(progress))
   database.write(request, worker.caller, (state, tx) => {
     held = own_claim(state, tx, id)
     expires_at = state.job(held.job).lease_end(tx.now)
     advanced = held.stretch.advance(progress.done_to, expires_at) catch e { fail refusal(e) }
-    state.ledger.replace(held.job, held.stretch, [advanced], tx)
+    state.ledger.replace(held.job, held.stretch, [advanced], tx, report)
 
     split_at = pace.proposed_split(advanced)
     http.json_of(200, Remaining { done_to: progress.done_to, end: advanced.end, split_at })
   })
 }
 
-data Split is Json { done_to: Position, at: Position }
-
 fn confirm_split(worker: Worker, request: Request, id: Str, split: Split) -> Response {
+  report = Report(id, :split(split))
   database.write(request, worker.caller, (state, tx) => {
     held = own_claim(state, tx, id)
     expires_at = state.job(held.job).lease_end(tx.now)
     pieces = held.stretch.split(split.done_to, split.at, expires_at) catch e { fail refusal(e) }
-    state.ledger.replace(held.job, held.stretch, pieces, tx)
+    state.ledger.replace(held.job, held.stretch, pieces, tx, report)
     http.json_of(200, Remaining { done_to: split.done_to, end: split.at })
   })
 }
 
-data FailedBatch is Json { done_to: Position, failed_to: Position, reason: Reason }
-
 fn report_failure(worker: Worker, request: Request, id: Str, batch: FailedBatch) -> Response {
+  report = Report(id, :failure(batch))
   database.write(request, worker.caller, (state, tx) => {
     held = own_claim(state, tx, id)
     pieces = held.stretch.fail_batch(batch.done_to, batch.failed_to, batch.reason) catch e {
       fail refusal(e)
     }
 
-    state.ledger.replace(held.job, held.stretch, pieces, tx)
+    state.ledger.replace(held.job, held.stretch, pieces, tx, report)
     http.empty(204)
   })
 }

@@ -5,6 +5,7 @@ import server/store
 import ./promises
 import ./record_keys { Position }
 import ./stretch { RecordState, Stretch }
+import ./worker_reports { Report }
 
 data StretchIndexes {
   state: store.Index<(Text, Text)>,  // by job and RecordState, with a total of the records in each
@@ -16,6 +17,11 @@ data StretchIndexes {
 
 StretchIndexes is store.Indexes<(Text, Int), Stretch> {
   fn add_keys(edit self, key: (Text, Int), stretch: Stretch) {
+    claim every id: Text {
+      @lease_id.has(id)
+        == ((old @lease_id).has(id) or (stretch.status is :claimed(lease) and lease.id == id))
+    }
+
     job = key.0
     for state in RecordState.all {
       if stretch.count(state) > 0 { @state.add_amount((job, state.name), stretch.count(state)) }
@@ -102,7 +108,7 @@ pub fn Ledger.next_to_expire(self, job: Str) -> Stretch? {
 // Returns none if the claim has ended, or is another worker's.
 pub fn Ledger.find_claim(self, id: Str, worker: Str) -> Claim? {
   claim if result is some(found) {
-    found.stretch.status is :claimed(lease) and lease.worker == worker
+    found.stretch.status is :claimed(lease) and lease.id == id and lease.worker == worker
   }
 
   ((job, _), stretch) = try @stretches.find(it => it.lease_id, id)
@@ -132,12 +138,23 @@ pub fn Ledger.append(edit self, job: Str, count: Size) {
 }
 
 // Puts pieces in a stretch's place. This is the only way that a record's state changes.
-pub fn Ledger.replace(edit self, job: Str, whole: Stretch, pieces: [Stretch], tx: Tx) {
+pub fn Ledger.replace(
+  edit self,
+  job: Str,
+  whole: Stretch,
+  pieces: [Stretch],
+  tx: Tx,
+  report: Report? = none,
+) {
   require @stretches.get((job, whole.start)) == whole
+  spec news = promises.holders_news(whole, tx.user_id, report)
   proved require promises.keeps_every_record(whole, pieces)
-  proved require every piece in pieces { promises.respects_lease(whole, piece, tx.user_id, tx.now) }
-  proved require every piece in pieces { promises.respects_done(whole, piece, tx.user_id) }
-  proved require every piece in pieces { promises.respects_failures(whole, piece, tx.user_id) }
+  proved require every piece in pieces { promises.respects_lease(whole, piece, news, tx.now) }
+  proved require every piece in pieces { promises.respects_done(whole, piece, news) }
+  proved require every piece in pieces {
+    promises.respects_failures(whole, piece, news, tx.user_id)
+  }
+
   claim @has_only_put(old self, job, pieces)
   claim if (old self).is_whole() { @is_whole() }
 

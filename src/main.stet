@@ -14,6 +14,16 @@ import ./job_routes
 import ./report_routes
 import ./set_aside_routes
 import ./state { database }
+import ./worker_reports { FailedBatch, Progress, Report, Split }
+
+// A report is only ever made of what its own request sent.
+claim before Report.new(claim_id, news) inside http.run_route {
+  any http.has_read<Text>(_, _, sent) returned _ { sent == claim_id } and match news {
+    :progress(progress) => any http.has_read<Progress>(_, _, sent) returned _ { sent == progress }
+    :split(split) => any http.has_read<Split>(_, _, sent) returned _ { sent == split }
+    :failure(batch) => any http.has_read<FailedBatch>(_, _, sent) returned _ { sent == batch }
+  }
+}
 
 fn add_routes(edit router: http.Router<Text>) {
   job_routes.add_routes(edit router)

@@ -1,6 +1,7 @@
 // What has to be true whenever pieces take a stretch's place. `Ledger.replace` has its callers
 // prove these, so they cover every route.
-import ./stretch { Stretch }
+import ./stretch { Lease, Stretch }
+import ./worker_reports { News, Report }
 
 // The pieces have each of the stretch's records once, and no others.
 pub spec fn keeps_every_record(whole: Stretch, pieces: [Stretch]) -> Bool {
@@ -13,45 +14,79 @@ pub spec fn keeps_every_record(whole: Stretch, pieces: [Stretch]) -> Bool {
     }
 }
 
-// While a lease lasts, no other caller can take a record from it or shorten it.
-pub spec fn respects_lease(whole: Stretch, piece: Stretch, caller: Str, now: Moment) -> Bool {
-  :claimed(lease) = whole.status else return true
-  if lease.worker == caller or now >= lease.expires_at { return true }
-
-  piece.start == whole.start
-    and piece.end == whole.end
-    and piece.status is :claimed(kept)
-    and kept.id == lease.id
-    and kept.worker == lease.worker
-    and kept.expires_at == lease.expires_at
+// Returns what a request says of a stretch, if it names that stretch's claim and comes from the
+// worker that holds it. The promises below count nothing else as that worker's word.
+pub spec fn holders_news(whole: Stretch, caller: Str, report: Report?) -> News? {
+  :claimed(lease) = whole.status else return none
+  sent = try report
+  if lease.worker == caller and lease.id == sent.claim_id { sent.news } else { none }
 }
 
-// A record that's done stays done, and only the worker that holds a record can make it done.
-pub spec fn respects_done(whole: Stretch, piece: Stretch, caller: Str) -> Bool {
-  every position in piece.start..piece.end {
-    if whole.state_of(position) is :done {
-      piece.state_of(position) is :done
-    } else {
-      piece.state_of(position) is not :done or is_held_by(whole, caller)
-    }
+// While a lease lasts, its worker loses only what it gives up itself. Any other request, even one
+// of its own, leaves the claim's records and its lease as they were.
+pub spec fn respects_lease(whole: Stretch, piece: Stretch, news: News?, now: Moment) -> Bool {
+  :claimed(lease) = whole.status else return true
+  match news {
+    none => now >= lease.expires_at
+      or (piece.start == whole.start
+        and still_holds(lease, piece, lease.done_to, whole.end)
+        and piece.status is :claimed(kept)
+        and kept.expires_at == lease.expires_at)
+    some(:progress(progress)) => keeps(lease, piece, progress.done_to, whole.end)
+    some(:split(split)) => keeps(lease, piece, split.done_to, split.at)
+    some(:failure(_)) => true
   }
 }
 
-// A failure comes only from the worker that holds the record, and setting a record aside takes an
-// earlier failure on another worker.
-pub spec fn respects_failures(whole: Stretch, piece: Stretch, caller: Str) -> Bool {
+// If the piece has any of the records from `start` to `end`, they're all still under this lease.
+spec fn keeps(lease: Lease, piece: Stretch, start: Int, end: Int) -> Bool {
+  max(start, piece.start) >= min(end, piece.end) or still_holds(lease, piece, start, end)
+}
+
+spec fn still_holds(lease: Lease, piece: Stretch, start: Int, end: Int) -> Bool {
+  piece.status is :claimed(kept)
+    and kept.id == lease.id
+    and kept.worker == lease.worker
+    and kept.done_to == start
+    and piece.end == end
+}
+
+// A record is done exactly when it was already, or the worker that holds it says so.
+pub spec fn respects_done(whole: Stretch, piece: Stretch, news: News?) -> Bool {
+  every position in piece.start..piece.end {
+    (piece.state_of(position) is :done)
+      == (whole.state_of(position) is :done or is_reported_done(news, position))
+  }
+}
+
+spec fn is_reported_done(news: News?, position: Int) -> Bool {
+  match news {
+    none => false
+    some(:progress(progress)) => position < progress.done_to
+    some(:split(split)) => position < split.done_to
+    some(:failure(batch)) => position < batch.done_to
+  }
+}
+
+// A failure is held against a record only when the worker that holds it says that it failed alone,
+// and setting a record aside takes an earlier failure on another worker.
+pub spec fn respects_failures(whole: Stretch, piece: Stretch, news: News?, caller: Str) -> Bool {
   if piece.status is :set_aside(second) {
-    return is_held_by(whole, caller)
+    return has_failed_alone(piece, news)
       and second.worker == caller
       and whole.end - whole.start == 1
       and whole.first_failure is some(first)
       and first.worker != caller
+      and piece.first_failure == first
   }
 
   first = piece.first_failure else return true
-  whole.first_failure == first or (is_held_by(whole, caller) and first.worker == caller)
+  whole.first_failure == first or (has_failed_alone(piece, news) and first.worker == caller)
 }
 
-spec fn is_held_by(stretch: Stretch, worker: Str) -> Bool {
-  stretch.status is :claimed(lease) and lease.worker == worker
+spec fn has_failed_alone(piece: Stretch, news: News?) -> Bool {
+  news is some(:failure(batch))
+    and batch.done_to == piece.start
+    and batch.failed_to == piece.end
+    and piece.end - piece.start == 1
 }

@@ -3,6 +3,7 @@
 import json { Json }
 import ./promises
 import ./record_keys { Position }
+import ./worker_reports { FailedBatch, News }
 
 pub type RecordState = waiting | claimed | done | set_aside
 pub RecordState is Json
@@ -182,10 +183,11 @@ pub fn Stretch.fail_batch(
 
   // Ledger.replace needs these, and they're much quicker to prove here than at its call.
   claim if succeeds { promises.keeps_every_record(self, result) }
+  spec news = News.failure(FailedBatch { done_to, failed_to, reason })
   claim if succeeds {
     every piece in result {
-      promises.respects_done(self, piece, @lease().worker)
-        and promises.respects_failures(self, piece, @lease().worker)
+      promises.respects_done(self, piece, news)
+        and promises.respects_failures(self, piece, news, @lease().worker)
     }
   }
 
