@@ -6,5 +6,6 @@ limits src/main.stet
   may read $BACKUP_SENT
   // `including` lets an operator link a subfolder to another disk, which they name in MORE_DATA.
   may edit ($DATA or data) including $MORE_DATA
-  // Putting a new ledger in the State's place would get round `Ledger.replace`.
-  only src/state may use src/ledger.Ledger.new
+  // Each of these would get round the promises that `State.replace` has its callers prove.
+  only src/state may use src/ledger.Ledger.new, src/ledger.Ledger.replace
+  nobody may use saved_state.Tx.skip_proof

@@ -52,7 +52,7 @@ fn find_work(edit state: State, edit tx: Tx, name: Str) -> Answer {
     return :wait
   }
 
-  :claimed(assign(edit state, edit tx, name, job, waiting))
+  :claimed(assign(edit state, edit tx, name, waiting))
 }
 
 // A claim only lapses when someone asks for work, so until then a late report still counts.
@@ -62,15 +62,16 @@ fn end_lapsed_claims(edit state: State, edit tx: Tx, name: Str) {
     lease = held.lease()
     if tx.now < lease.expires_at { return }
 
-    state.ledger.replace(name, held, held.lapse(), tx)
+    state.replace(name, held, held.lapse(), tx)
     tx.log_after_commit("{lease.worker} went silent on {lease.done_to}..{held.end} of {name}")
   }
 }
 
-fn assign(edit state: State, edit tx: Tx, name: Str, job: Job, waiting: Stretch) -> Assignment {
+fn assign(edit state: State, edit tx: Tx, name: Str, waiting: Stretch) -> Assignment {
+  job = state.job(name)
   id = tx.new_id()
   pieces = waiting.hand_out(id, tx.user_id, job.stretch_size, tx.now, job.lease_end(tx.now))
-  state.ledger.replace(name, waiting, pieces, tx)
+  state.replace(name, waiting, pieces, tx)
 
   (start, end) = (pieces[0].start, pieces[0].end)
   keys = state.keys.between(name, start, end)
@@ -80,7 +81,7 @@ fn assign(edit state: State, edit tx: Tx, name: Str, job: Job, waiting: Stretch)
 fn ask_for_split(edit state: State, tx: Tx, name: Str, job: Job) {
   patience = Duration.from_seconds(job.slow_seconds)
   slowest = pace.claim_to_split(state.ledger.claimed_in(name), tx.now, patience) else return
-  state.ledger.replace(name, slowest, [slowest.want_split()], tx)
+  state.replace(name, slowest, [slowest.want_split()], tx)
 }
 
 data ClaimView is Json { id: Text, job: Text, done_to: Int, end: Int }
@@ -107,7 +108,7 @@ fn report_progress(worker: Worker, request: Request, id: Str, progress: Progress
     held = own_claim(state, tx, id)
     expires_at = state.job(held.job).lease_end(tx.now)
     advanced = held.stretch.advance(progress.done_to, expires_at) catch e { fail refusal(e) }
-    state.ledger.replace(held.job, held.stretch, [advanced], tx, report)
+    state.replace(held.job, held.stretch, [advanced], tx, report)
 
     split_at = pace.proposed_split(advanced)
     http.json_of(200, Remaining { done_to: progress.done_to, end: advanced.end, split_at })
@@ -120,7 +121,7 @@ fn confirm_split(worker: Worker, request: Request, id: Str, split: Split) -> Res
     held = own_claim(state, tx, id)
     expires_at = state.job(held.job).lease_end(tx.now)
     pieces = held.stretch.split(split.done_to, split.at, expires_at) catch e { fail refusal(e) }
-    state.ledger.replace(held.job, held.stretch, pieces, tx, report)
+    state.replace(held.job, held.stretch, pieces, tx, report)
     http.json_of(200, Remaining { done_to: split.done_to, end: split.at })
   })
 }
@@ -133,7 +134,7 @@ fn report_failure(worker: Worker, request: Request, id: Str, batch: FailedBatch)
       fail refusal(e)
     }
 
-    state.ledger.replace(held.job, held.stretch, pieces, tx, report)
+    state.replace(held.job, held.stretch, pieces, tx, report)
     http.empty(204)
   })
 }

@@ -1,11 +1,9 @@
 // The state of every record. Each job's records are divided into stretches, with no gap and no
 // overlap. Only this module can edit them.
-import server/saved_state { Tx }
 import server/store
 import ./promises
 import ./record_keys { Position }
 import ./stretch { RecordState, Stretch }
-import ./worker_reports { Report }
 
 data StretchIndexes {
   state: store.Index<(Text, Text)>,  // by job and RecordState, with a total of the records in each
@@ -137,24 +135,10 @@ pub fn Ledger.append(edit self, job: Str, count: Size) {
   @sizes.put(job, start + count)
 }
 
-// Puts pieces in a stretch's place. This is the only way that a record's state changes.
-pub fn Ledger.replace(
-  edit self,
-  job: Str,
-  whole: Stretch,
-  pieces: [Stretch],
-  tx: Tx,
-  report: Report? = none,
-) {
+// Puts pieces in a stretch's place. Only `State.replace` may call this.
+pub fn Ledger.replace(edit self, job: Str, whole: Stretch, pieces: [Stretch]) {
   require @stretches.get((job, whole.start)) == whole
-  spec news = promises.holders_news(whole, tx.user_id, report)
   proved require promises.keeps_every_record(whole, pieces)
-  proved require every piece in pieces { promises.respects_lease(whole, piece, news, tx.now) }
-  proved require every piece in pieces { promises.respects_done(whole, piece, news) }
-  proved require every piece in pieces {
-    promises.respects_failures(whole, piece, news, tx.user_id)
-  }
-
   claim @has_only_put(old self, job, pieces)
   claim if (old self).is_whole() { @is_whole() }
 

@@ -1,4 +1,4 @@
-// What has to be true whenever pieces take a stretch's place. `Ledger.replace` has its callers
+// What has to be true whenever pieces take a stretch's place. `State.replace` has its callers
 // prove these, so they cover every route.
 import ./stretch { Lease, Stretch }
 import ./worker_reports { News, Report }
@@ -43,12 +43,32 @@ spec fn keeps(lease: Lease, piece: Stretch, start: Int, end: Int) -> Bool {
   max(start, piece.start) >= min(end, piece.end) or still_holds(lease, piece, start, end)
 }
 
-spec fn still_holds(lease: Lease, piece: Stretch, start: Int, end: Int) -> Bool {
+// Whether the piece is under this lease, with just the records from `start` to `end` left to do.
+pub spec fn still_holds(lease: Lease, piece: Stretch, start: Int, end: Int) -> Bool {
   piece.status is :claimed(kept)
     and kept.id == lease.id
     and kept.worker == lease.worker
     and kept.done_to == start
     and piece.end == end
+}
+
+// A lease is only given to the worker that's calling. When it's given, and at each report on it, it
+// runs for just the job's `lease_seconds` from then. Nothing else moves its end.
+pub spec fn gives_full_lease(
+  whole: Stretch,
+  piece: Stretch,
+  news: News?,
+  caller: Str,
+  now: Moment,
+  lease_seconds: Int?,
+) -> Bool {
+  :claimed(lease) = piece.status else return true
+  if news is none and whole.status is :claimed(was) and was.id == lease.id {
+    return lease.worker == was.worker and lease.expires_at == was.expires_at
+  }
+
+  seconds = lease_seconds else return false
+  lease.worker == caller and lease.expires_at == now + Duration.from_seconds(seconds)
 }
 
 // A record is done exactly when it was already, or the worker that holds it says so.

@@ -49,7 +49,7 @@ fn rerun(operator: Operator, request: Request, job: Str, fixed: Rerun) -> Respon
         fail error.conflict("keys[{index}] isn't set aside.", code: "not_set_aside")
       }
 
-      state.ledger.replace(job, stretch, [stretch.rerun()], tx)
+      state.replace(job, stretch, [stretch.rerun()], tx)
     }
 
     http.empty(204)

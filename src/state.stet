@@ -2,7 +2,10 @@
 import server/saved_state { Tx }
 import server/store
 import ./ledger { Ledger }
+import ./promises
 import ./record_keys { RecordKeys }
+import ./stretch { Stretch }
+import ./worker_reports { Report }
 
 const name_characters = ascii_set_where(c => c is 'a'..='z' | '0'..='9' | '-' | '_')
 
@@ -44,6 +47,32 @@ pub fn State.is_finished(self, name: Str) -> Bool {
     and @ledger.count(name, :claimed) == 0
 }
 
+// Puts pieces in a stretch's place. This is the only way that a record's state changes, so every
+// route has to prove the promises. Pass `report` if the change is made on a worker's word.
+pub fn State.replace(
+  edit self,
+  job: Str,
+  whole: Stretch,
+  pieces: [Stretch],
+  tx: Tx,
+  report: Report? = none,
+) {
+  spec news = promises.holders_news(whole, tx.user_id, report)
+  proved require promises.keeps_every_record(whole, pieces)
+  proved require every piece in pieces { promises.respects_lease(whole, piece, news, tx.now) }
+  proved require every piece in pieces { promises.respects_done(whole, piece, news) }
+  proved require every piece in pieces {
+    promises.respects_failures(whole, piece, news, tx.user_id)
+  }
+
+  spec seconds = (old @jobs).row(job)?.lease_seconds
+  proved require every piece in pieces {
+    promises.gives_full_lease(whole, piece, news, tx.user_id, tx.now, seconds)
+  }
+
+  @ledger.replace(job, whole, pieces)
+}
+
 pub const database = saved_state.Database<State>.new()
 
 pub State is saved_state.Stored {
@@ -58,6 +87,14 @@ pub State is saved_state.Stored {
     all_remain = jobs.all_changes(before.jobs, (_, _, job) => job is not none)
     kept_jobs = tx.keeps_rule("a job is never removed", all_remain)
     proved require kept_jobs
+
+    // A worker is told this once, and counts on it at each renewal.
+    same_leases = jobs.all_changes(before.jobs, (_, was, job) => {
+      was is none or was?.lease_seconds == job?.lease_seconds
+    })
+
+    kept_leases = tx.keeps_rule("a job's lease_seconds never changes", same_leases)
+    proved require kept_leases
 
     // Every record is in exactly one stretch.
     proved require if before.ledger.is_whole() { ledger.is_whole() }

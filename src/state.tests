@@ -17,3 +17,12 @@ test "a job is never removed" {
   with_job.jobs.insert("j", Job { stretch_size: 1, lease_seconds: 1, slow_seconds: 1 })
   expect is_allowed(State {}, with_job) and not is_allowed(with_job, State {})
 }
+
+test "a job can be started, but its lease_seconds never changes" {
+  var before = State {}
+  before.jobs.insert("j", Job { stretch_size: 1, lease_seconds: 5, slow_seconds: 1 })
+  var started = copy before, shorter = copy before
+  _ = started.jobs.update("j", job => { job.is_started = true })
+  _ = shorter.jobs.update("j", job => { job.lease_seconds = 4 })
+  expect is_allowed(before, started) and not is_allowed(before, shorter)
+}

@@ -130,11 +130,12 @@ pub fn Stretch.split(self, done_to: Position, at: Position, expires_at: Moment) 
       and all_are(result, at, @end, :waiting)
   }
 
-  // What the worker may still process stays under its own claim.
+  // What the worker may still process stays under its own claim, which is renewed.
   claim if succeeds {
     every piece in result {
-      if piece.status is :claimed(kept) {
-        kept.id == @lease().id and kept.worker == @lease().worker
+      if max(done_to, piece.start) < min(at, piece.end) or piece.status is :claimed(_) {
+        promises.still_holds(@lease(), piece, done_to, at)
+          and piece.lease().expires_at == expires_at
       }
     }
   }
@@ -181,7 +182,7 @@ pub fn Stretch.fail_batch(
     }
   }
 
-  // Ledger.replace needs these, and they're much quicker to prove here than at its call.
+  // State.replace needs these, and they're much quicker to prove here than at its call.
   claim if succeeds { promises.keeps_every_record(self, result) }
   spec news = News.failure(FailedBatch { done_to, failed_to, reason })
   claim if succeeds {
