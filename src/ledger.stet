@@ -48,6 +48,7 @@ pub Ledger is store.Tables { may edit }
 
 pub fn Ledger.new() -> Ledger {
   claim result.is_whole()
+  claim every job: Text { result.record_count(job) == 0 }
 
   Ledger {}
 }
@@ -173,7 +174,7 @@ proof fn stays_whole(before: Ledger, after: Ledger, job: Str, whole: Stretch, pi
   prove if before.is_whole() { after.has_no_overlap() }
 }
 
-spec fn Ledger.record_count(self, job: Str) -> Int { @sizes.row(job) else 0 }
+pub spec fn Ledger.record_count(self, job: Str) -> Int { @sizes.row(job) else 0 }
 
 // Whether a stretch starts at this position, or the job ends there.
 spec fn Ledger.has_boundary(self, job: Str, position: Int) -> Bool {

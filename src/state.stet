@@ -98,7 +98,17 @@ pub State is saved_state.Stored {
 
     // Every record is in exactly one stretch.
     proved require if before.ledger.is_whole() { ledger.is_whole() }
+
+    proved require if before.has_key_for_each_record() { after.has_key_for_each_record() }
   }
 }
 
-pub proof fn new_ledger_is_whole() { claim State {}.ledger.is_whole() }
+// Each record has a key at its position, and there are no other keys.
+pub spec fn State.has_key_for_each_record(self) -> Bool {
+  @keys.has_no_gap() and every job: Text { @keys.key_count(job) == @ledger.record_count(job) }
+}
+
+pub proof fn new_state_is_valid() {
+  claim State {}.ledger.is_whole()
+  claim State {}.has_key_for_each_record()
+}
