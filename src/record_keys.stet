@@ -38,16 +38,53 @@ pub fn RecordKeys.at(self, job: Str, position: Position) -> RecordKey {
 
 // Returns the keys from `start` up to, but not including, `end`.
 pub fn RecordKeys.between(self, job: Str, start: Position, end: Position) -> List<RecordKey> {
-  @rows.all().from((job, start)).before((job, end)).values()
+  claim if @has_no_gap() and start <= end <= @key_count(job) { @are_from(job, start, end, result) }
+
+  walk = @rows.all().from((job, start)).before((job, end))
+  spec rows = walk.rows_left()
+  prove every position in start..end { rows.get((job, position)) == @key_at(job, position) }
+  prove every other: Text, position: Int {
+    if rows.get((other, position)) is not none { other == job and start <= position < end }
+  }
+
+  found = walk.to_list()
+  spec places = found.map(row => row.0.1)
+  prove every row in found {
+    row.0.0 == job and start <= row.0.1 < end and @key_at(job, row.0.1) == row.1
+  }
+
+  prove every i in 1..found.size { found[i - 1].0 < found[i].0 }
+  prove every i in 1..found.size { places[i - 1] < places[i] }
+  prove every position in start..end {
+    if @key_at(job, position) is not none { found.map(row => row.0).has((job, position)) }
+  }
+
+  prove every position in start..end {
+    if @key_at(job, position) is not none { places.has(position) }
+  }
+
+  prove if @has_no_gap() and start <= end <= @key_count(job) {
+    places.size == end - start and every i, place in places { place == start + i }
+  } by {
+    counts_up(places, start, end)
+  }
+
+  found.map(row => row.1)
 }
 
 // Adds keys after the job's last. A failure leaves some added, so it has to end the change.
 pub fn RecordKeys.append(edit self, job: Str, keys: [RecordKey]) {
   claim if succeeds { @has_only_added(old self, job, keys) }
 
+  // No key is in a job twice. The unique index also refuses any change that would break this.
+  claim if succeeds and index_misses_nothing() and (old self).has_no_duplicate() {
+    @has_no_duplicate()
+  }
+
   start = @count(job)
   for index, key in keys {
     invariant @has_only_added(old self, job, keys[..index])
+    invariant if index_misses_nothing() and (old self).has_no_duplicate() { @has_no_duplicate() }
 
     if @position_of(job, key) is not none { fail DuplicateKey { index } }
     @rows.insert((job, start + index), key)
@@ -91,4 +128,37 @@ pub spec fn RecordKeys.has_only_added(
         @key_at(other, position) == before.key_at(other, position)
       }
     }
+}
+
+// Whether the list is just the job's keys from `start` to `end`, in order.
+pub spec fn RecordKeys.are_from(self, job: Str, start: Int, end: Int, keys: [RecordKey]) -> Bool {
+  keys.size == end - start and every i, key in keys { @key_at(job, start + i) == key }
+}
+
+spec fn RecordKeys.has_no_duplicate(self) -> Bool {
+  every job: Text, one: Int, other: Int {
+    if @key_at(job, one) is some(key) and @key_at(job, other) == key { one == other }
+  }
+}
+
+// Whether `position_of` has found every key that was there. A proof can't see into an index on
+// disk, so it has to take the store's word for this.
+spec fn index_misses_nothing() -> Bool {
+  every RecordKeys.position_of(keys, job, key) returned found {
+    found is not none or every position: Int { keys.key_at(job, position) != key }
+  }
+}
+
+// A rising list that has just the numbers from `start` to `end` counts up through them.
+proof fn counts_up(numbers: [Int], start: Int, end: Int) {
+  require start <= end, every i in 1..numbers.size { numbers[i - 1] < numbers[i] }
+  require every number in numbers { start <= number < end }
+  require every number in start..end { numbers.has(number) }
+  claim numbers.size == end - start and every i, number in numbers { number == start + i }
+
+  all = range_list(start, end)
+  prove every number in numbers { all[number - start] == number }
+  prove every number in numbers { all.has(number) }
+  prove every number in all { numbers.has(number) }
+  same_members_sorted(numbers, all, (a, b) => a < b)
 }
