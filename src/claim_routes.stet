@@ -28,6 +28,16 @@ pub fn add_routes(edit router: http.Router<Text>) {
 
 data Assignment { id: Text, start: Int, end: Int, lease_seconds: Int, keys: List<RecordKey> }
 
+spec fn Assignment.is_saved(self, state: State, job: Str, worker: Str, now: Moment) -> Bool {
+  state.ledger.stretch_from(job, @start) is some(stretch)
+    and stretch.end == @end
+    and stretch.status is :claimed(lease)
+    and lease.id == @id
+    and lease.worker == worker
+    and lease.done_to == @start
+    and lease.expires_at == now + Duration.from_seconds(@lease_seconds)
+}
+
 type Answer = claimed(Assignment) | wait | finished
 Answer is Json { tag = :member("status") }
 
@@ -38,6 +48,16 @@ fn ask_for_work(worker: Worker, request: Request, job: Str) -> Response {
 }
 
 fn find_work(edit state: State, edit tx: Tx, name: Str) -> Answer {
+  claim state.has_same_records(old state)
+
+  // The worker is told of just the claim that was saved for it, and how long that lasts.
+  claim if succeeds and result is :claimed(told) { told.is_saved(state, name, tx.user_id, tx.now) }
+
+  // Its keys are those of the records from its start to its end.
+  claim if succeeds and result is :claimed(told) and (old state).is_valid() {
+    state.keys.are_from(name, told.start, told.end, told.keys)
+  }
+
   job = error.found(state.jobs.get(name))
   if not job.is_started { return :wait }
   if state.is_finished(name) { return :finished }
@@ -57,7 +77,11 @@ fn find_work(edit state: State, edit tx: Tx, name: Str) -> Answer {
 
 // A claim only lapses when someone asks for work, so until then a late report still counts.
 fn end_lapsed_claims(edit state: State, edit tx: Tx, name: Str) {
+  claim state.has_same_records(old state)
+
   for _ in 0..max_lapses_per_request {
+    invariant state.has_same_records(old state)
+
     held = state.ledger.next_to_expire(name) else return
     lease = held.lease()
     if tx.now < lease.expires_at { return }
@@ -68,6 +92,12 @@ fn end_lapsed_claims(edit state: State, edit tx: Tx, name: Str) {
 }
 
 fn assign(edit state: State, edit tx: Tx, name: Str, waiting: Stretch) -> Assignment {
+  claim state.has_same_records(old state)
+  claim result.is_saved(state, name, tx.user_id, tx.now)
+  claim if (old state).is_valid() {
+    state.keys.are_from(name, result.start, result.end, result.keys)
+  }
+
   job = state.job(name)
   id = tx.new_id()
   pieces = waiting.hand_out(id, tx.user_id, job.stretch_size, tx.now, job.lease_end(tx.now))
@@ -105,38 +135,59 @@ data Remaining is Json { done_to: Int, end: Int, split_at: Int? = none }
 fn report_progress(worker: Worker, request: Request, id: Str, progress: Progress) -> Response {
   report = Report(id, :progress(progress))
   database.write(request, worker.caller, (state, tx) => {
-    held = own_claim(state, tx, id)
-    expires_at = state.job(held.job).lease_end(tx.now)
-    advanced = held.stretch.advance(progress.done_to, expires_at) catch e { fail refusal(e) }
-    state.replace(held.job, held.stretch, [advanced], tx, report)
-
-    split_at = pace.proposed_split(advanced)
-    http.json_of(200, Remaining { done_to: progress.done_to, end: advanced.end, split_at })
+    http.json_of(200, take_report(edit state, tx, report))
   })
 }
 
 fn confirm_split(worker: Worker, request: Request, id: Str, split: Split) -> Response {
   report = Report(id, :split(split))
   database.write(request, worker.caller, (state, tx) => {
-    held = own_claim(state, tx, id)
-    expires_at = state.job(held.job).lease_end(tx.now)
-    pieces = held.stretch.split(split.done_to, split.at, expires_at) catch e { fail refusal(e) }
-    state.replace(held.job, held.stretch, pieces, tx, report)
-    http.json_of(200, Remaining { done_to: split.done_to, end: split.at })
+    http.json_of(200, take_report(edit state, tx, report))
   })
 }
 
 fn report_failure(worker: Worker, request: Request, id: Str, batch: FailedBatch) -> Response {
   report = Report(id, :failure(batch))
   database.write(request, worker.caller, (state, tx) => {
-    held = own_claim(state, tx, id)
-    pieces = held.stretch.fail_batch(batch.done_to, batch.failed_to, batch.reason) catch e {
-      fail refusal(e)
-    }
-
-    state.replace(held.job, held.stretch, pieces, tx, report)
+    _ = take_report(edit state, tx, report)
     http.empty(204)
   })
+}
+
+fn take_report(edit state: State, tx: Tx, report: Report) -> Remaining {
+  claim state.has_same_records(old state)
+
+  // The worker is never told that it still has a record that it doesn't.
+  claim if succeeds and result.done_to < result.end {
+    any job: Text, start: Int {
+      state.ledger.stretch_from(job, start) is some(stretch)
+        and stretch.end == result.end
+        and stretch.status is :claimed(lease)
+        and lease.id == report.claim_id
+        and lease.worker == tx.user_id
+        and lease.done_to == result.done_to
+    }
+  }
+
+  Claim { job, stretch } = own_claim(state, tx, report.claim_id)
+  expires_at = state.job(job).lease_end(tx.now)
+  match report.news {
+    :progress(Progress { done_to }) => {
+      advanced = stretch.advance(done_to, expires_at) catch e { fail refusal(e) }
+      state.replace(job, stretch, [advanced], tx, report)
+      Remaining { done_to, end: advanced.end, split_at: pace.proposed_split(advanced) }
+    }
+    :split(Split { done_to, at }) => {
+      pieces = stretch.split(done_to, at, expires_at) catch e { fail refusal(e) }
+      state.replace(job, stretch, pieces, tx, report)
+      Remaining { done_to, end: at }
+    }
+    :failure(FailedBatch { done_to, failed_to, reason }) => {
+      pieces = stretch.fail_batch(done_to, failed_to, reason) catch e { fail refusal(e) }
+      state.replace(job, stretch, pieces, tx, report)
+      Remaining { done_to, end: done_to }
+    }
+  }
 }
 
 fn own_claim(state: State, tx: Tx, id: Str) -> Claim {

@@ -176,6 +176,10 @@ proof fn stays_whole(before: Ledger, after: Ledger, job: Str, whole: Stretch, pi
 
 pub spec fn Ledger.record_count(self, job: Str) -> Int { @sizes.row(job) else 0 }
 
+pub spec fn Ledger.stretch_from(self, job: Str, start: Int) -> Stretch? {
+  @stretches.row((job, start))
+}
+
 // Whether a stretch starts at this position, or the job ends there.
 spec fn Ledger.has_boundary(self, job: Str, position: Int) -> Bool {
   position == @record_count(job) or @stretches.row((job, position)) is not none

@@ -70,6 +70,9 @@ pub fn State.replace(
     promises.gives_full_lease(whole, piece, news, tx.user_id, tx.now, seconds)
   }
 
+  claim @has_same_records(old self)
+  claim every piece in pieces { @ledger.stretch_from(job, piece.start) == piece }
+
   @ledger.replace(job, whole, pieces)
 }
 
@@ -103,12 +106,20 @@ pub State is saved_state.Stored {
   }
 }
 
+// State.rules proves that every change keeps this true.
+pub spec fn State.is_valid(self) -> Bool { @ledger.is_whole() and @has_key_for_each_record() }
+
+// Whether only stretches have changed since `before`, and they still have each record once.
+pub spec fn State.has_same_records(self, before: State) -> Bool {
+  identical(@jobs, before.jobs)
+    and identical(@keys, before.keys)
+    and every job: Text { @ledger.record_count(job) == before.ledger.record_count(job) }
+    and if before.ledger.is_whole() { @ledger.is_whole() }
+}
+
 // Each record has a key at its position, and there are no other keys.
-pub spec fn State.has_key_for_each_record(self) -> Bool {
+spec fn State.has_key_for_each_record(self) -> Bool {
   @keys.has_no_gap() and every job: Text { @keys.key_count(job) == @ledger.record_count(job) }
 }
 
-pub proof fn new_state_is_valid() {
-  claim State {}.ledger.is_whole()
-  claim State {}.has_key_for_each_record()
-}
+pub proof fn new_state_is_valid() { claim State {}.is_valid() }
