@@ -62,9 +62,27 @@ pub fn Ledger.count(self, job: Str, state: RecordState) -> Size {
 // Returns the stretch that has one of a job's records.
 pub fn Ledger.stretch_at(self, job: Str, position: Position) -> Stretch {
   require position < @size(job)
+  claim if @is_whole() {
+    @stretch_from(job, result.start) == result and result.start <= position < result.end
+  }
 
-  @stretches.all().under(job).through((job, position)).reversed().first()?.value()
-    else panic("each record is in a stretch")
+  earlier = @stretches.all().under(job).through((job, position)).reversed()
+  spec rows = earlier.rows_left()
+  prove every start: Int {
+    if start <= position { rows.get((job, start)) == @stretch_from(job, start) }
+  }
+
+  row = earlier.first() else panic("each record is in a stretch")
+  spec found = row.key().1
+  prove row.key().0 == job and found <= position
+  prove every start: Int {
+    if found < start <= position { rows.get((job, start)) is none }
+  }
+
+  stretch = row.value()
+  prove @stretch_from(job, found) == stretch
+  prove if @is_whole() { @has_boundary(job, stretch.end) }
+  stretch
 }
 
 // Returns a page of the stretches that have records in this state.

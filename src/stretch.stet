@@ -44,6 +44,9 @@ pub fn Stretch.size(self) -> Size { @end - @start }
 
 // Returns how many of its records are in this state.
 pub fn Stretch.count(self, state: RecordState) -> Size {
+  claim result == @tally(state, @end)
+
+  proof tally_so_far(self, state, @end)
   match (@status, state) {
     (:claimed(lease), :done) => lease.done_to - @start
     (:claimed(lease), :claimed) => @end - lease.done_to
@@ -276,4 +279,21 @@ spec fn all_are(pieces: [Stretch], start: Int, end: Int, state: RecordState) -> 
       if start <= position < end { piece.state_of(position) == state }
     }
   }
+}
+
+// Counts the records before `end` that are in this state, one by one.
+spec fn Stretch.tally(self, state: RecordState, end: Int) -> Int {
+  if end <= @start or end > @end { return 0 }
+  @tally(state, end - 1) + if @state_of(end - 1) == state { 1 } else { 0 }
+}
+
+proof fn tally_so_far(stretch: Stretch, state: RecordState, end: Int) {
+  require stretch.start <= end <= stretch.end
+
+  spec turn = if stretch.status is :claimed(lease) { min(lease.done_to, end) } else { end }
+  claim stretch.tally(state, end)
+    == (if stretch.state_of(stretch.start) == state { turn - stretch.start } else { 0 })
+      + (if state is :claimed { end - turn } else { 0 })
+
+  if end > stretch.start { tally_so_far(stretch, state, end - 1) }
 }
