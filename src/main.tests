@@ -1,11 +1,12 @@
 // Compares the whole server with a plain model, which keeps a state for each record and knows
 // nothing of stretches.
 import json
-import server/scenarios { wait }
-import ./scenes { Held, ask, counts, operator, span, start_job, with_server }
+import server/scenarios { Reply, kill, start, wait }
+import ./scenes { Held, ask, client, counts, operator, span, start_job, with_server }
 
 const record_count = 7
-const lease_seconds = 60
+const stretch_size = 4
+const lease_seconds = 90  // not the default, so that a lease which ignores the job's is noticed
 
 type Name = ann | bo | cy
 type Few = Int where 0 <= it <= 3
@@ -20,6 +21,7 @@ type Step =
   | fail_batch(back: Few, done: Few, size: Few)
   | fail_alone(Name)
   | pause
+  | crash
   | rerun(Index)
 
 data Record { state: Text = "waiting", failed_on: List<Text> = [] }
@@ -63,6 +65,7 @@ fn Model.ask_for_work(edit self, worker: Str) -> Bool {
 
   (start, end) = (answer.int_at("start"), answer.int_at("end"))
   expect start < end and @records[start..end].all(record => record.is_open_to(worker))
+  expect end - start <= stretch_size and answer.int_at("lease_seconds") == lease_seconds
   expect answer.json_at("keys") == json.encode(List.filled_by(end - start, i => "k{start + i}"))
   @mark(start, end, "claimed")
   held = Held { worker, id: answer.text_at("id") }
@@ -75,19 +78,30 @@ fn Hold.status_for(self, position: Int, accepted: Int) -> Int {
   if @done_to == @end { 404 } else if position > @end { 409 } else { accepted }
 }
 
+// Expects a reply or a listed claim, at this path, to say what the worker has left.
+fn Hold.expect_in(self, reply: Reply, path: Str = "") {
+  expect reply.int_at("{path}done_to") == @done_to and reply.int_at("{path}end") == @end
+}
+
 fn Model.progress(edit self, index: Int, done: Int) {
   hold = copy @holds.get(index) else return
-  status = hold.held.progress(hold.done_to + done).status()
-  expect status == hold.status_for(hold.done_to + done, 200)
-  if status == 200 { @settle(index, hold.done_to + done, hold.end) }
+  reply = hold.held.progress(hold.done_to + done)
+  expect reply.status() == hold.status_for(hold.done_to + done, 200)
+  if reply.status() != 200 { return }
+
+  @settle(index, hold.done_to + done, hold.end)
+  @holds[index].expect_in(reply)
 }
 
 fn Model.split(edit self, index: Int, done: Int, size: Int) {
   hold = copy @holds.get(index) else return
   done_to = hold.done_to + done
-  status = hold.held.split(done_to, done_to + size).status()
-  expect status == hold.status_for(done_to + size, 200)
-  if status == 200 { @settle(index, done_to, done_to + size) }
+  reply = hold.held.split(done_to, done_to + size)
+  expect reply.status() == hold.status_for(done_to + size, 200)
+  if reply.status() != 200 { return }
+
+  @settle(index, done_to, done_to + size)
+  @holds[index].expect_in(reply)
 }
 
 fn Model.fail_batch(edit self, index: Int, done: Int, size: Int) {
@@ -119,7 +133,11 @@ fn Model.take_step(edit self, step: Step) {
     :split(back, done, size) => @split(latest - back, done, size)
     :fail_batch(back, done, size) => @fail_batch(latest - back, done, size)
     :fail_alone(worker) => if @ask_for_work(worker.name) { @fail_batch(latest + 1, 0, 1) }
-    :pause => @pause(35)  // One pause is inside a lease, and two are past it.
+    :pause => @pause(65)  // One pause is inside a lease, and two are past it.
+    :crash => {
+      kill()
+      start([])
+    }
     :rerun(position) => @rerun(position)
   }
 }
@@ -131,13 +149,30 @@ fn Model.pause(edit self, seconds: Int) {
 
 fn Model.compare(self) {
   for position, record in @records {
-    expect operator().get("/jobs/j/record?key=k{position}").text_at("state") == record.state
+    shown = operator().get("/jobs/j/record?key=k{position}")
+    expect shown.text_at("state") == record.state
+    if record.state != "done" {
+      failures = shown.int_at("failures.size")
+      expect List.filled_by(failures, i => shown.text_at("failures.{i}.worker")) == record.failed_on
+    }
   }
+
+  for worker in Name.all { @compare_claims(worker.name) }
 
   expect counts()
     == ["waiting", "claimed", "done", "set_aside"]
       .map(state => "{@records.count(record => record.state == state)} {state.replace("_", " ")}")
       .join(", ")
+}
+
+fn Model.compare_claims(self, worker: Str) {
+  listed = client(worker).get("/claims")
+  ids = List.filled_by(listed.int_at("claims.size"), i => listed.text_at("claims.{i}.id"))
+  held = @holds.filter(hold => hold.held.worker == worker and hold.done_to < hold.end)
+  expect ids.sorted() == held.map(hold => copy hold.held.id).sorted()
+  for hold in held {
+    hold.expect_in(listed, "claims.{ids.find(hold.held.id) else panic("it's listed")}.")
+  }
 }
 
 // Two workers try each claim as one batch, which fails if it has a bad record.
@@ -164,7 +199,7 @@ test "the server agrees with the model, and two workers can always finish the jo
 ) with scenarios {
   set_time_limit(5m)
   with_server(() => {
-    start_job(record_count, stretch_size: 4)
+    start_job(record_count, stretch_size, lease_seconds)
     var model = Model {}
     for step in steps {
       model.take_step(step)
