@@ -158,7 +158,6 @@ proof fn counts_up(numbers: [Int], start: Int, end: Int) {
 
   all = range_list(start, end)
   prove every number in numbers { all[number - start] == number }
-  prove every number in numbers { all.has(number) }
   prove every number in all { numbers.has(number) }
   same_members_sorted(numbers, all, (a, b) => a < b)
 }
