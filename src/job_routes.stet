@@ -4,7 +4,7 @@ import json { Json }
 import server/http { Created, Reply, Request, Response }
 import server/verbs { Verbs }
 import ./access { Operator }
-import ./record_keys { DuplicateKey, Position, RecordKey }
+import ./record_keys { DuplicateKey, Position, RecordKey, RecordKeys }
 import ./state { database, max_page_size, Job, JobName, PageSize, Seconds }
 
 // This has room for a full page of the longest keys, even if JSON escapes every byte.
@@ -48,6 +48,11 @@ data NewKeys is Json { from: Position, keys: KeyPage }
 data Submitted is Json { records: Int }
 
 fn add_keys(operator: Operator, request: Request, job: Str, new: NewKeys) -> Response {
+  // The keys are saved as they were sent, from the position that the request gave.
+  claim before RecordKeys.append(saved, name, keys) {
+    name == job and keys == new.keys and saved.key_count(job) == new.from
+  }
+
   database.write(request, operator, (state, _) => {
     if error.found(state.jobs.get(job)).is_started {
       fail error.conflict("The job has started.", code: "already_started")

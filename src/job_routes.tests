@@ -1,5 +1,6 @@
-import server/scenarios { anonymous, kill, start }
-import ./scenes { client, operator, with_server }
+import tasks
+import server/scenarios { anonymous, kill, power_loss, start }
+import ./scenes { ask, client, operator, with_server }
 
 with scenarios
 
@@ -45,6 +46,41 @@ test "keys come in pages, and a page out of turn or with a duplicate adds nothin
     expect add_page(`{"from":2,"keys":[]}`).status() == 400
     expect add_page(`{"from":2,"keys":[""]}`).status() == 400
     expect add_page(`{"from":2,"keys":["c"]}`).int_at("records") == 3
+  })
+}
+
+test "workers get the keys just as they were submitted, whatever their order and spelling" {
+  keys: List<Text> = ["z", "10", "9", " a", "a ", "A", "a", "é", "e\u{301}", "\"\\", "a\u{0}"]
+  with_server(() => {
+    _ = operator().post("/jobs", `{"name":"j","stretch_size":4}`)
+    for (from, to) in [(0, 6), (6, keys.size)] {
+      page = json.object().put("from", from).put("keys", keys[from..to]).finish()
+      expect add_page(page).int_at("records") == to
+    }
+
+    _ = operator().post("/jobs/j/start", "")
+    power_loss()
+    start([])
+    for (from, to) in [(0, 4), (4, 6), (6, 10), (10, keys.size)] {
+      answer = ask("ann")
+      expect answer.int_at("start") == from and answer.int_at("end") == to
+      expect json.decode<List<Text>>(answer.json_at("keys")) == keys[from..to]
+    }
+  })
+}
+
+test "of two pages sent at once for the same position, only one is added" {
+  with_server(() => {
+    _ = operator().post("/jobs", `{"name":"j"}`)
+    pages = [`["a","b"]`, `["c","a","d"]`]
+    statuses = simulate(only: [], () => {
+      tasks.map_index(2, i => add_page("\{\"from\":0,\"keys\":{pages[i]}}").status())
+    })
+
+    expect statuses.sorted() == [200, 409]
+    _ = operator().post("/jobs/j/start", "")
+    expect ask("ann").json_at("keys") == pages[if statuses[0] == 200 { 0 } else { 1 }]
+    expect scenes.span(ask("ann")) == "wait"
   })
 }
 
