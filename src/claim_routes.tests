@@ -157,6 +157,21 @@ test "an idle worker gets the end of a slow claim, from the point that its owner
   })
 }
 
+test "a claim isn't slow until it has lasted its job's slow_seconds" {
+  with_server(() => {
+    _ = operator().post("/jobs", `{"name":"j","slow_seconds":30}`)
+    _ = operator().post("/jobs/j/keys", `{"from":0,"keys":["a","b"]}`)
+    _ = operator().post("/jobs/j/start", "")
+    ann = hold("ann", "0..2")
+    wait(29s)
+    _ = ask("bo")
+    expect ann.progress(0).body == `{"done_to":0,"end":2}`
+    wait(1s)
+    _ = ask("bo")
+    expect ann.progress(0).body == `{"done_to":0,"end":2,"split_at":1}`
+  })
+}
+
 test "a split can't hand over what's done, or take back what was given up" {
   with_server(() => {
     start_job(10)
@@ -208,7 +223,9 @@ test "a silent worker keeps its claim for the lease, and then loses what it hasn
     wait(59s)
     expect span(ask("bo")) == "wait"
     wait(1s)
+    since = scenarios.checkpoint()
     _ = hold("bo", "2..6")
+    expect since.log_lines().any(line => line.contains("ann") and line.contains("silent on 2..10"))
     expect ann.progress(10).text_at("error") == "claim_gone"
     expect counts() == "4 waiting, 4 claimed, 2 done, 0 set aside"
   })
@@ -255,6 +272,8 @@ test "each job's claims have that job's lease" {
     long = hold("ann", "0..1")
     short = client("ann").post("/jobs/k/claims", "")
     expect short.int_at("lease_seconds") == 5 and short.json_at("keys") == `["a"]`
+    listed = client("ann").get("/claims")
+    expect listed.text_at("claims.0.job") == "j" and listed.text_at("claims.1.job") == "k"
     expect long.progress(0).status() == 200
     expect Held { worker: "ann", id: short.text_at("id") }.progress(0).status() == 200
 

@@ -25,6 +25,19 @@ test "a job's name and settings are checked" {
   with_server(() => { expect operator().post("/jobs", body).status() == 400 })
 }
 
+fn settings_of(job: Str) -> List<Int> {
+  shown = operator().get("/jobs/{job}")
+  ["stretch_size", "lease_seconds", "slow_seconds"].map(name => shown.int_at(name))
+}
+
+test "a job has the settings that it was given, or else the defaults" {
+  with_server(() => {
+    _ = operator().post("/jobs", `{"name":"a"}`)
+    _ = operator().post("/jobs", `{"name":"b","stretch_size":3,"lease_seconds":4,"slow_seconds":5}`)
+    expect settings_of("a") == [1_000, 60, 10] and settings_of("b") == [3, 4, 5]
+  })
+}
+
 test "a stranger can't create a job" {
   with_server(() => {
     expect anonymous().post("/jobs", `{"name":"a"}`).status() == 401
