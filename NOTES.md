@@ -12,10 +12,11 @@
 ## Rules that must always hold
 1. Every record is always in exactly one state: waiting, claimed, done or set aside.
 2. A split never hands over records that the first worker may still process. While its lease lasts,
-   a worker loses only what it gives up itself.
+   a worker loses only what it gives up itself, and a lease lasts as long as its worker was told.
 3. A record is set aside only after failing alone on two different workers.
 4. A record is done only when the worker that holds it says so, and then it stays done.
-5. The keys that I submitted stay as I submitted them, and no key is in a job twice.
+5. The keys that I submitted stay as I submitted them, and no key is in a job twice. A claim's keys
+   are those of its own records.
 6. A bad record doesn't hold up the good ones: with two working workers, a job finishes.
 
 ## Other rules
@@ -33,8 +34,11 @@
 - Leases go by the server's clock, so setting that forward ends them early.
 - A report can't go back on an earlier one: a lower `done_to` is refused.
 - A rerun forgets a record's failures, and reopens a finished job. Workers have to ask again.
+- A claim's reply of over 1 MiB isn't kept for a retry, which gets 409 `already_done`. The worker
+  can find the claim in `GET /claims` and give it back, or let it lapse.
 - A page of keys or a rerun is taken whole or not at all.
 - Keys are compared byte for byte, and needn't be sorted. Two jobs may have the same key.
 - A worker may hold 100 claims in a job. An operator can't act as a worker, and a token that's in
   both lists is a worker's.
-- Every operator and worker may use every job. A job is never paused or removed.
+- Every operator and worker may use every job. A job is never paused or removed, and its
+  `lease_seconds` never changes.

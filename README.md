@@ -81,24 +81,43 @@ takes `limit` (100, up to 5,000) and `cursor`, which is the `next` of the page b
 
 ## What's proved, and what's tested
 
-These are proved for every route, taking the store's word for its tables:
+These are proved for every route, including any that's added later. The proofs take the store's word
+for its tables, and the library's for who is calling and what the request says.
 - Every record is in exactly one stretch, which gives it one state. None is lost or doubled.
-- Until a claim's lease runs out, no other caller's request takes a record from it or shortens it.
-- A record becomes done only by a request from the worker that holds it, and then stays done.
-- A record is set aside only when the worker that holds it alone reports on it, and a different
-  worker that held it has already recorded a failure of it.
-- A submitted key never changes its text or its position.
+- Until a lease runs out, its claim loses only what its own worker gives up in a report on that
+  claim: the records before `done_to`, those from a split's `at` on, or all of them with a failure.
+  No other request takes a record from it or moves the end of its lease, even one by that worker.
+- A lease is given only to the caller. From then, and from each progress report or split that's
+  accepted, it runs for exactly the job's `lease_seconds`, which never changes.
+- A record becomes done only when the worker that holds it reports a `done_to` past it, and then
+  stays done.
+- A failure is held against a record only when the worker that holds it reports a failed batch of
+  just that record. It's set aside only on such a report, when a different worker's is already held
+  against it.
+- A job has one key for each record, and no others. A key never changes its text or its position.
 
-These are proved of the functions in src/stretch.stet. That the routes pass them what the worker sent
-is only tested.
-- A split releases exactly the records from the confirmed point on, and the unfinished ones before
-  it stay in their owner's claim.
-- A failure counts against a record only if that was the whole batch. A larger batch comes back in
-  pieces of at most half its size, rounded up. Silence counts as no failure.
+These are proved of today's functions. Turning their answers into JSON is only tested.
+- A new claim's reply has the `id`, `start`, `end` and `lease_seconds` of the claim that was saved,
+  and its `keys` are exactly those from `start` to `end`, in order. If a report's reply says that
+  records are left, they're just those that the worker still holds.
+- A page of keys is saved as it was sent, starting at `from`.
+- Adding keys never puts one in a job twice, provided that the store's index finds every key. That
+  proviso is only tested, since a proof can't see into an index on disk. The store also checks for
+  a duplicate at run time, on every change.
+- A token signs in as an operator only if it wasn't found among the workers'.
+- A stretch's counts agree with its records' states, and looking up a position finds its stretch.
+  Adding up a job's counts, and so saying that it's finished, is only tested.
+
+These are proved of the functions in src/stretch.stet. That a route calls them with just what the
+worker sent is only tested, beyond what the first list says.
+- A split releases exactly the records from the confirmed point on.
+- A failed batch of one record counts against it. A larger batch comes back in pieces of at most
+  half its size, rounded up. Silence counts as no failure.
 - A report is accepted exactly when its positions are in order and inside what's left of the claim.
 
-The rest is only tested: sign-in and roles, refusing duplicate keys, sending the right keys with a
-claim, the counts and lists, the choice of what to hand out or split, when a lease ends, reruns,
-that a job finishes, and surviving crashes. The tests compare the server with a model of each record,
-simulate races, crashes and disk faults, and run the built server through a large job and the largest
-requests (test/full_size.py). The server can't check that a worker keeps the rules above.
+The rest is only tested: the rest of sign-in, which role may call each route, that valid requests
+are accepted, the lists, the choice of what to hand out or split, that a lapsed claim is taken back,
+reruns, that a job finishes, and surviving crashes. The tests compare the server with a model of each
+record, simulate races, crashes and disk faults, and run the built server through a large job and the
+largest requests (test/full_size.py). The server can't check that a worker keeps the rules above, and
+the proofs about leases go by the server's clock.
