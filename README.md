@@ -87,8 +87,8 @@ for its tables, and the library's for who is calling and what the request says.
 - Until a lease runs out, its claim loses only what its own worker gives up in a report on that
   claim: the records before `done_to`, those from a split's `at` on, or all of them with a failure.
   No other request takes a record from it or moves the end of its lease, even one by that worker.
-- A lease is given only to the caller. From then, and from each progress report or split that's
-  accepted, it runs for exactly the job's `lease_seconds`, which never changes.
+- A lease is given only to the caller, and renewed only by its worker's report. Each time, it runs
+  for exactly the job's `lease_seconds`, which never changes.
 - A record becomes done only when the worker that holds it reports a `done_to` past it, and then
   stays done.
 - A failure is held against a record only when the worker that holds it reports a failed batch of
@@ -99,8 +99,8 @@ for its tables, and the library's for who is calling and what the request says.
 These are proved of today's functions. Turning their answers into JSON is only tested.
 - A new claim's reply has the `id`, `start`, `end` and `lease_seconds` of the claim that was saved,
   and its `keys` are exactly those from `start` to `end`, in order. If a report's reply says that
-  records are left, they're just those that the worker still holds.
-- A page of keys is saved as it was sent, starting at `from`.
+  records are left, they're just those that the worker still holds, and its lease has been renewed.
+- Any keys that a page adds are the ones that it sent, in order, starting at `from`.
 - Adding keys never puts one in a job twice, provided that the store's index finds every key. That
   proviso is only tested, since a proof can't see into an index on disk. The store also checks for
   a duplicate at run time, on every change.

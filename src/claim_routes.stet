@@ -157,7 +157,7 @@ fn report_failure(worker: Worker, request: Request, id: Str, batch: FailedBatch)
 fn take_report(edit state: State, tx: Tx, report: Report) -> Remaining {
   claim state.has_same_records(old state)
 
-  // The worker is never told that it still has a record that it doesn't.
+  // Whatever the worker is told that it has left, it holds on a lease that has just been renewed.
   claim if succeeds and result.done_to < result.end {
     any job: Text, start: Int {
       state.ledger.stretch_from(job, start) is some(stretch)
@@ -166,6 +166,8 @@ fn take_report(edit state: State, tx: Tx, report: Report) -> Remaining {
         and lease.id == report.claim_id
         and lease.worker == tx.user_id
         and lease.done_to == result.done_to
+        and state.jobs.row(job) is some(settings)
+        and lease.expires_at == tx.now + Duration.from_seconds(settings.lease_seconds)
     }
   }
 
