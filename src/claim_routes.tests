@@ -372,3 +372,15 @@ test "a worker's limit counts neither another job's claims nor those that have r
     _ = hold("ann", "0..1")
   })
 }
+
+test "claims that have run out don't count against a worker, however many ran out before them" {
+  with_server(() => {
+    start_job(200, stretch_size: 1)
+    for worker in ["cy", "ann"] {
+      for _ in 0..100 { expect ask(worker).status() == 200 }
+    }
+
+    wait(60s)
+    _ = hold("ann", "0..1")
+  })
+}
