@@ -384,3 +384,40 @@ test "claims that have run out don't count against a worker, however many ran ou
     _ = hold("ann", "0..1")
   })
 }
+
+type Name = ann | bo | cy
+type Step = ask_once(Name) | ask_past_the_limit(Name) | pause
+type Steps = List<Step> where it.size <= 8
+
+// The job has more records than the steps can claim, so there's always work to be had.
+test "a worker gets work unless it holds 100 claims whose leases still last" (steps: Steps) {
+  set_time_limit(120s)
+  with_server(() => {
+    start_job(1_000, stretch_size: 1)
+
+    // Who was given each claim since the last pause, and in the stretch of time before that.
+    var recent = List<Name>(), older = List<Name>()
+    for step in steps {
+      (worker, times) = match step {
+        :ask_once(name) => (name, 1)
+        :ask_past_the_limit(name) => (name, 101)
+        :pause => {
+          wait(40s)  // One pause is inside a lease, and two are past it.
+          older = replace(edit recent, [])
+          continue
+        }
+      }
+
+      for _ in 0..times {
+        answer = ask(worker.name)
+        if (older + recent).count(holder => holder == worker) == 100 {
+          expect answer.text_at("error") == "too_many_claims"
+          break
+        }
+
+        expect answer.text_at("status") == "claimed"
+        recent.push(worker)
+      }
+    }
+  })
+}
