@@ -38,7 +38,7 @@
   can find the claim in `GET /claims` and give it back, or let it lapse.
 - A page of keys or a rerun is taken whole or not at all.
 - Keys are compared byte for byte, and needn't be sorted. Two jobs may have the same key.
-- A worker may hold 100 claims in a job. An operator can't act as a worker, and a token that's in
-  both lists is a worker's.
+- A worker may hold 100 claims in a job, not counting any that have run out.
+- An operator can't act as a worker, and a token that's in both lists is a worker's.
 - Every operator and worker may use every job. A job is never paused or removed, and its
   `lease_seconds` never changes.

@@ -79,16 +79,31 @@ fn find_work(edit state: State, edit tx: Tx, name: Str) -> Answer {
 fn end_lapsed_claims(edit state: State, edit tx: Tx, name: Str) {
   claim state.has_same_records(old state)
 
+  // The caller's own are never left for later, since they would count toward its limit.
+  for held in state.ledger.claimed_by(name, tx.user_id) {
+    invariant state.has_same_records(old state)
+
+    _ = end_if_lapsed(edit state, edit tx, name, held)
+  }
+
   for _ in 0..max_lapses_per_request {
     invariant state.has_same_records(old state)
 
     held = state.ledger.next_to_expire(name) else return
-    lease = held.lease()
-    if tx.now < lease.expires_at { return }
-
-    state.replace(name, held, held.lapse(), tx)
-    tx.log_after_commit("{lease.worker} went silent on {lease.done_to}..{held.end} of {name}")
+    if not end_if_lapsed(edit state, edit tx, name, held) { return }
   }
+}
+
+// Returns false if the claim's lease still lasts.
+fn end_if_lapsed(edit state: State, edit tx: Tx, name: Str, held: Stretch) -> Bool {
+  claim state.has_same_records(old state)
+
+  lease = held.lease()
+  if tx.now < lease.expires_at { return false }
+
+  state.replace(name, held, held.lapse(), tx)
+  tx.log_after_commit("{lease.worker} went silent on {lease.done_to}..{held.end} of {name}")
+  true
 }
 
 fn assign(edit state: State, edit tx: Tx, name: Str, waiting: Stretch) -> Assignment {

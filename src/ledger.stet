@@ -102,6 +102,10 @@ pub fn Ledger.count_claims(self, job: Str, worker: Str) -> Int {
   @stretches.count_by(it => it.worker, (worker, job))
 }
 
+pub fn Ledger.claimed_by(self, job: Str, worker: Str) -> List<Stretch> {
+  @stretches.all_with_key(it => it.worker, (worker, job)).values()
+}
+
 // A claimed stretch, and the job that it's in.
 pub data Claim { job: Text, stretch: Stretch }
 
