@@ -421,3 +421,13 @@ test "a worker gets work unless it holds 100 claims whose leases still last" (st
     }
   })
 }
+
+test "a record that silently kills every worker doesn't hold up the next one" {
+  with_server(() => {
+    start_job(2, stretch_size: 1)
+    _ = hold("ann", "0..1")
+    wait(60s)
+    _ = hold("bo", "1..2").progress(2)
+    _ = hold("bo", "0..1")
+  })
+}
