@@ -215,3 +215,38 @@ test "the server agrees with the model, and two workers can always finish the jo
     }
   })
 }
+
+// A deadly record takes its worker down for longer than a lease, so it's never reported. A fickle
+// one only does that to Bo.
+type Kind = good | bad | deadly | fickle
+
+test "whatever the other records do to their workers, each good one gets done" (
+  kinds: [Kind; record_count],
+) with scenarios {
+  set_time_limit(5m)
+  with_server(() => {
+    start_job(record_count, stretch_size, lease_seconds)
+    var model = Model {}
+    for _ in 0..4 * record_count {
+      for worker in ["ann", "bo"] {
+        if not model.ask_for_work(worker) { continue }
+
+        latest = model.holds.size - 1
+        batch = kinds[model.holds[latest].done_to..model.holds[latest].end]
+        if batch.has(:deadly) or (batch.has(:fickle) and worker == "bo") {
+          model.pause(lease_seconds)
+        } else if batch.has(:bad) or batch.has(:fickle) {
+          model.fail_batch(latest, 0, batch.size)
+        } else {
+          model.progress(latest, batch.size)
+        }
+      }
+    }
+
+    model.compare()
+    for position, kind in kinds {
+      state = model.records[position].state
+      expect (state == "done") == (kind is :good) and (state == "set_aside") == (kind is :bad)
+    }
+  })
+}
