@@ -24,11 +24,13 @@
   again. Each request that finds no work marks one slow claim, the one that would finish last, and
   its owner is asked for half of what it has left.
 - The end that a split releases goes to whoever asks next, and a worker may split unasked.
-- A record that has failed alone is handed out ahead of other work, and never to the worker that it
-  failed on. With only one worker, it waits, and the job doesn't finish.
+- Records whose claims have lapsed least often are handed out first. Among those, one that has failed
+  alone goes ahead of the rest, but never to the worker that it failed on.
+  With only one worker, it waits, and the job doesn't finish.
 - A failure releases the rest of its claim too.
 - A lapsed claim's unreported records go back in two halves, and the log names the worker. A record
-  that silently kills every worker ends up alone, and is offered again until someone reports on it.
+  that silently kills every worker ends up alone, and is offered again, behind other work, until
+  someone reports on it.
 - A claim lapses only when some worker asks its job for work. Until then it counts as claimed, and a
   late report is accepted.
 - Leases go by the server's clock, so setting that forward ends them early.

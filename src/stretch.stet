@@ -27,7 +27,14 @@ pub data Failure is Json { worker: Text, reason: Reason }
 pub type Status = waiting | claimed(Lease) | done | set_aside(Failure)
 
 // It has the records from `start` up to, but not including, `end`.
-pub data Stretch { start: Position, end: Position, status: Status, first_failure: Failure? = none }
+pub data Stretch {
+  start: Position,
+  end: Position,
+  status: Status,
+  first_failure: Failure? = none,
+  // How many claims on these records have lapsed. A reported failure may reset it.
+  lapses: Size = 0,
+}
   where start < end
     and (first_failure is none or end - start == 1)
     and fits(status, start, end, first_failure)
@@ -220,19 +227,20 @@ pub fn Stretch.fail_batch(
 }
 
 // Ends a claim whose lease has run out. A bad record may have killed the worker, so what's left is
-// halved. But so may a bad network, so no failure is counted.
+// halved and goes behind other work. It may just be a bad network, so no failure is counted.
 pub fn Stretch.lapse(self) -> List<Stretch> {
   require @status is :claimed(_)
   claim all_are(result, @start, @lease().done_to, :done)
   claim all_are(result, @lease().done_to, @end, :waiting)
   claim every piece in result { piece.first_failure == @first_failure }
 
-  if @size() == 1 { return [Stretch { ..self, status: :waiting }] }
+  lapses = @lapses + 1
+  if @size() == 1 { return [Stretch { ..self, status: :waiting, lapses }] }
 
   done_to = @lease().done_to
   var pieces = List<Stretch>()
   add_part(edit pieces, @start, done_to, :done)
-  add_halves(edit pieces, done_to, @end)
+  add_halves(edit pieces, done_to, @end, lapses)
   pieces
 }
 
@@ -241,7 +249,7 @@ pub fn Stretch.rerun(self) -> Stretch {
   require @status is :set_aside(_)
   claim result.status is :waiting and result.first_failure is none
 
-  Stretch { start: @start, end: @end, status: :waiting }
+  Stretch { start: @start, end: @end, status: :waiting, lapses: 0 }
 }
 
 fn Stretch.failed_alone(self, position: Position, take failure: Failure) -> Stretch {
@@ -257,15 +265,21 @@ fn Stretch.outside_claim(self) -> OutsideClaim {
 }
 
 // A claim never spans two stretches, so the halves are tried apart.
-fn add_halves(edit pieces: List<Stretch>, start: Position, end: Position) {
+fn add_halves(edit pieces: List<Stretch>, start: Position, end: Position, lapses: Size = 0) {
   middle = start + (end - start) / 2
-  add_part(edit pieces, start, middle, :waiting)
-  add_part(edit pieces, middle, end, :waiting)
+  add_part(edit pieces, start, middle, :waiting, lapses)
+  add_part(edit pieces, middle, end, :waiting, lapses)
 }
 
 // Adds the records from `start` to `end` as a piece, unless there are none.
-fn add_part(edit pieces: List<Stretch>, start: Position, end: Position, status: Status) {
-  if start < end { pieces.push(Stretch { start, end, status }) }
+fn add_part(
+  edit pieces: List<Stretch>,
+  start: Position,
+  end: Position,
+  status: Status,
+  lapses: Size = 0,
+) {
+  if start < end { pieces.push(Stretch { start, end, status, lapses }) }
 }
 
 spec fn Stretch.has_failed_elsewhere(self, worker: Str) -> Bool {
