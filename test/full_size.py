@@ -3,59 +3,14 @@
 
 The job has half a million records, unless an argument gives another number.
 """
-import http.client
 import itertools
-import json
-import os
-import subprocess
 import sys
 import time
 from concurrent.futures import ThreadPoolExecutor
 
+from harness import PAGE, WORKERS, Client, key_at, start_server, submit
+
 RECORDS = int(sys.argv[1]) if len(sys.argv) > 1 else 500_000
-PAGE = 5_000
-WORKERS = ["ann", "bo", "cy", "slow"]
-PORT = int(os.environ["PORT"])
-
-
-def token(name):
-    return f"{name}-0123456789abcdef"
-
-
-class Client:
-    def __init__(self, name):
-        self.headers = {"authorization": f"Bearer {token(name)}", "content-type": "application/json"}
-        self.connection = http.client.HTTPConnection("127.0.0.1", PORT, timeout=60)
-
-    def call(self, method, path, body=None):
-        self.connection.request(method, path, body and json.dumps(body), self.headers)
-        response = self.connection.getresponse()
-        text = response.read()
-        assert response.status < 300, (method, path, response.status, text)
-        return json.loads(text) if text else None
-
-    def get(self, path):
-        return self.call("GET", path)
-
-    def post(self, path, body=None):
-        return self.call("POST", path, body)
-
-
-def start_server():
-    settings = {
-        "DATA": "data",
-        "OPERATOR_TOKENS": f"olga:{token('olga')}",
-        "WORKER_TOKENS": ",".join(f"{name}:{token(name)}" for name in WORKERS),
-    }
-    server = subprocess.Popen(
-        [os.environ["PROGRAM"]], env=os.environ | settings,
-        stdout=subprocess.PIPE, stderr=open("server.log", "a"))
-    assert server.stdout.readline().startswith(b"ready"), open("server.log").read()
-    return server
-
-
-def key_at(position):
-    return f"S{position:09}"
 
 
 def work(name, bad, conversions):
@@ -90,12 +45,7 @@ def work(name, bad, conversions):
 
 
 def submit_large_job():
-    operator = Client("olga")
-    operator.post("/jobs", {"name": "big", "stretch_size": PAGE, "slow_seconds": 1})
-    for start in range(0, RECORDS, PAGE):
-        keys = [key_at(position) for position in range(start, min(start + PAGE, RECORDS))]
-        operator.post("/jobs/big/keys", {"from": start, "keys": keys})
-    operator.post("/jobs/big/start")
+    submit("big", RECORDS, stretch_size=PAGE, slow_seconds=1)
 
 
 def run_large_job():

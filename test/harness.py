@@ -1,0 +1,59 @@
+"""Starts the built server and calls it, for the scripts in this folder."""
+import http.client
+import json
+import os
+import subprocess
+
+PAGE = 5_000
+WORKERS = ["ann", "bo", "cy", "slow"]
+PORT = int(os.environ["PORT"])
+
+
+def token(name):
+    return f"{name}-0123456789abcdef"
+
+
+class Client:
+    def __init__(self, name):
+        self.headers = {"authorization": f"Bearer {token(name)}", "content-type": "application/json"}
+        self.connection = http.client.HTTPConnection("127.0.0.1", PORT, timeout=60)
+
+    def call(self, method, path, body=None):
+        self.connection.request(method, path, body and json.dumps(body), self.headers)
+        response = self.connection.getresponse()
+        text = response.read()
+        assert response.status < 300, (method, path, response.status, text)
+        return json.loads(text) if text else None
+
+    def get(self, path):
+        return self.call("GET", path)
+
+    def post(self, path, body=None):
+        return self.call("POST", path, body)
+
+
+def start_server():
+    settings = {
+        "DATA": "data",
+        "OPERATOR_TOKENS": f"olga:{token('olga')}",
+        "WORKER_TOKENS": ",".join(f"{name}:{token(name)}" for name in WORKERS),
+    }
+    server = subprocess.Popen(
+        [os.environ["PROGRAM"]], env=os.environ | settings,
+        stdout=subprocess.PIPE, stderr=open("server.log", "a"))
+    assert server.stdout.readline().startswith(b"ready"), open("server.log").read()
+    return server
+
+
+def key_at(position):
+    return f"S{position:09}"
+
+
+def submit(job, records, **settings):
+    """Creates a job with this many records, and starts it."""
+    operator = Client("olga")
+    operator.post("/jobs", {"name": job} | settings)
+    for start in range(0, records, PAGE):
+        keys = [key_at(position) for position in range(start, min(start + PAGE, records))]
+        operator.post(f"/jobs/{job}/keys", {"from": start, "keys": keys})
+    operator.post(f"/jobs/{job}/start")
