@@ -38,6 +38,7 @@
 - A rerun forgets a record's failures, and reopens a finished job. Workers have to ask again.
 - A claim's reply of over 1 MiB isn't kept for a retry, which gets 409 `already_done`. The worker
   can find the claim in `GET /claims` and give it back, or let it lapse.
+- An idempotency key is kept on disk for a day, and a caller may send any number of them.
 - A page of keys or a rerun is taken whole or not at all.
 - Keys are compared byte for byte, and needn't be sorted. Two jobs may have the same key.
 - A worker may hold 100 claims in a job, not counting any that have run out.
