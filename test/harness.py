@@ -32,8 +32,8 @@ class Client:
         return self.call("POST", path, body)
 
 
-def start_server():
-    settings = {
+def start_server(**more_settings):
+    settings = more_settings | {
         "DATA": "data",
         "OPERATOR_TOKENS": f"olga:{token('olga')}",
         "WORKER_TOKENS": ",".join(f"{name}:{token(name)}" for name in WORKERS),
