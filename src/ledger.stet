@@ -40,8 +40,8 @@ StretchIndexes is store.Indexes<(Text, Int), Stretch> {
 pub type Ledger {
   sizes: store.Table<Text, Position> = store.Table(),  // how many records each job has
 
-  // By job and start.
-  stretches: store.Table<(Text, Int), Stretch, store.InMemory, StretchIndexes> = store.Table(),
+  // By job and start. Failures can leave a stretch for every record, so they're kept on disk.
+  stretches: store.Table<(Text, Int), Stretch, store.OnDisk, StretchIndexes> = store.Table(),
 }
 
 pub Ledger is store.Tables { may edit }
@@ -133,7 +133,9 @@ pub fn Ledger.find_claim(self, id: Str, worker: Str) -> Claim? {
   }
 
   ((job, _), stretch) = try @stretches.find(it => it.lease_id, id)
-  if stretch.lease().worker != worker { return none }
+  lease = stretch.lease()
+  if lease.id != id { panic("the index finds a claim by its own id") }
+  if lease.worker != worker { return none }
   Claim { job, stretch }
 }
 
@@ -174,11 +176,11 @@ pub fn Ledger.append(edit self, job: Str, count: Size) {
 
 // Puts pieces in a stretch's place. Only `State.replace` may call this.
 pub fn Ledger.replace(edit self, job: Str, whole: Stretch, pieces: [Stretch]) {
-  require @stretches.get((job, whole.start)) == whole
   proved require promises.keeps_every_record(whole, pieces)
   claim @has_only_put(old self, job, pieces)
   claim if (old self).is_whole() { @is_whole() }
 
+  if @stretches.get((job, whole.start)) != whole { panic("only a saved stretch is replaced") }
   for piece in pieces { @stretches.put((job, piece.start), piece) }
 
   proof stays_whole(old self, self, job, whole, pieces)
