@@ -48,3 +48,15 @@ test "the operator can see who holds what, and what needs a second worker" {
     expect client("ann").get("/jobs/j/stretches/done").status() == 403
   })
 }
+
+test "a record that's done still shows its one failure, whichever report finished it" {
+  is_by_split = each(false, true)
+  with_server(() => {
+    start_job(1)
+    _ = hold("ann", "0..1").fail_batch(0, 1)
+    bo = hold("bo", "0..1")
+    _ = if is_by_split { bo.split(1, 1) } else { bo.progress(1) }
+    expect shown("record?key=k0")
+      == `{"position":0,"state":"done","failures":[{"worker":"ann","reason":"crash on ann"}]}`
+  })
+}
