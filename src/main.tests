@@ -151,10 +151,8 @@ fn Model.compare(self) {
   for position, record in @records {
     shown = operator().get("/jobs/j/record?key=k{position}")
     expect shown.text_at("state") == record.state
-    if record.state != "done" {
-      failures = shown.int_at("failures.size")
-      expect List.filled_by(failures, i => shown.text_at("failures.{i}.worker")) == record.failed_on
-    }
+    failures = shown.int_at("failures.size")
+    expect List.filled_by(failures, i => shown.text_at("failures.{i}.worker")) == record.failed_on
   }
 
   for worker in Name.all { @compare_claims(worker.name) }

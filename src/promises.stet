@@ -104,6 +104,13 @@ pub spec fn respects_failures(whole: Stretch, piece: Stretch, news: News?, calle
   whole.first_failure == first or (has_failed_alone(piece, news) and first.worker == caller)
 }
 
+// Who a record has failed on isn't forgotten, until it has been set aside and is put back to wait.
+pub spec fn remembers_failure(whole: Stretch, piece: Stretch) -> Bool {
+  first = whole.first_failure else return true
+  piece.first_failure?.worker == first.worker
+    or (whole.status is :set_aside(_) and piece.status is :waiting)
+}
+
 spec fn has_failed_alone(piece: Stretch, news: News?) -> Bool {
   news is some(:failure(batch))
     and batch.done_to == piece.start

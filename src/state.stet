@@ -65,6 +65,8 @@ pub fn State.replace(
     promises.respects_failures(whole, piece, news, tx.user_id)
   }
 
+  proved require every piece in pieces { promises.remembers_failure(whole, piece) }
+
   spec seconds = (old @jobs).row(job)?.lease_seconds
   proved require every piece in pieces {
     promises.gives_full_lease(whole, piece, news, tx.user_id, tx.now, seconds)
