@@ -157,8 +157,8 @@ pub fn Stretch.split(self, done_to: Position, at: Position, expires_at: Moment) 
   if done_to < at {
     kept = Lease { ..lease, done_to, expires_at, is_split_wanted: false }
     pieces.push(Stretch { ..self, end: at, status: :claimed(kept) })
-  } else {
-    add_part(edit pieces, @start, at, :done)
+  } else if @start < at {
+    pieces.push(Stretch { ..self, end: at, status: :done })
   }
 
   if at < @end { pieces.push(Stretch { ..self, start: at, status: :waiting }) }
