@@ -431,3 +431,27 @@ test "a record that silently kills every worker doesn't hold up the next one" {
     _ = hold("bo", "0..1")
   })
 }
+
+// Does what README.md asks of a worker that crashed while it was converting one record.
+fn restart(worker: Str, _converting: Int) {
+  listed = client(worker).get("/claims")
+  for i in 0..listed.int_at("claims.size") {
+    held = Held { worker, id: listed.text_at("claims.{i}.id") }
+    (done_to, end) = (listed.int_at("claims.{i}.done_to"), listed.int_at("claims.{i}.end"))
+    expect held.fail_batch(done_to, end).status() == 204
+  }
+}
+
+test "workers that crash while they hold other claims set aside only the bad record" {
+  bad = each(0, 1)
+  with_server(() => {
+    start_job(2, stretch_size: 1)
+    for worker in ["ann", "bo"] {
+      for _ in 0..2 { expect ask(worker).text_at("status") == "claimed" }
+      restart(worker, bad)
+    }
+
+    expect counts() == "1 waiting, 0 claimed, 0 done, 1 set aside"
+    expect operator().get("/jobs/j/set-aside").text_at("records.0.key") == "k{bad}"
+  })
+}
