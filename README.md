@@ -69,13 +69,15 @@ takes `limit` (100, up to 5,000) and `cursor`, which is the `next` of the page b
 - **Convert a claim's records in order,** in batches of any size. The claim is over when `done_to`
   reaches its `end`.
 - **Stop when the lease runs out,** or a report gets `claim_gone`. A progress report or a split
-  renews the lease, even if nothing more is done. Count `lease_seconds` from when you first sent the
-  last request that succeeded.
+  renews the lease, even if nothing more is done. Each claim has its own: count `lease_seconds` from
+  when you first sent the last request that gave or renewed it. Listing a claim doesn't renew it.
 - **When a reply has `split_at`, confirm a point** past everything that you've begun. It needn't be
   the one proposed: `end` declines, and `done_to` gives everything back. Once you've sent it, leave
   the records from there on alone, even if no reply comes.
-- **Report a crash.** Run the converter in a child process, or after a restart report what's left of
-  each claim in `GET /claims` as a failed batch.
+- **Report a crash, and blame only the batch that was running.** Run each batch in a child process,
+  with a time limit, since a hang has to be reported too. Or else run one batch at a time, and save
+  its positions first. After a restart, report that batch as failed, and give back every other claim
+  in `GET /claims`.
 - **Make the conversion safe to repeat.** Records in a failed batch, and those that a silent worker
   never reported, are handed out again.
 

@@ -433,12 +433,16 @@ test "a record that silently kills every worker doesn't hold up the next one" {
 }
 
 // Does what README.md asks of a worker that crashed while it was converting one record.
-fn restart(worker: Str, _converting: Int) {
+fn restart(worker: Str, converting: Int) {
   listed = client(worker).get("/claims")
   for i in 0..listed.int_at("claims.size") {
     held = Held { worker, id: listed.text_at("claims.{i}.id") }
     (done_to, end) = (listed.int_at("claims.{i}.done_to"), listed.int_at("claims.{i}.end"))
-    expect held.fail_batch(done_to, end).status() == 204
+    if done_to <= converting < end {
+      expect held.fail_batch(converting, converting + 1).status() == 204
+    } else {
+      expect held.split(done_to, done_to).status() == 200
+    }
   }
 }
 
