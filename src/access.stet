@@ -33,7 +33,7 @@ pub fn Tokens.from_settings() -> Tokens {
 pub fn Tokens.sign_in(self, request: http.SignInRequest) -> auth.SignIn<Text> {
   // A token that's in both lists is a worker's.
   claim if result is :known(caller) and caller.role != worker_role {
-    auth.verify_token(_, @workers) returned none
+    auth.verify_token(request.bearer(), @workers) returned none
   }
 
   if auth.verify_token(request.bearer(), @workers) is some(proof) {
