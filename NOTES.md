@@ -6,8 +6,25 @@
   when it runs out. What it converted but never reported is handed out again, so the conversion has
   to be safe to repeat on a record.
 - **Is silence a failure?** Taken as no, since a bad network would then set good records aside. So a
-  worker has to outlive its converter's crash, or report the failure once it has restarted.
-- **What makes two workers different?** Their names, which the operator ties to their tokens.
+  worker has to outlive its converter's crash, or report the failure once it has restarted. If it's
+  down for longer than its lease, that report may be too late. A record that always does this is
+  never set aside: the others get done, but the job doesn't finish, and it goes on killing workers.
+  Should two lapses on a lone record count as failures, or the operator be able to set it aside?
+- **What makes two workers different?** Their names, which the operator ties to their tokens. A
+  record that has failed alone waits for a second name, so with only one worker the job doesn't
+  finish.
+- **Should a worker that fails on everything be stopped?** It isn't. One such worker breaks the job
+  into single records, which the others then do one at a time, and two set good records aside. The
+  alternative is to refuse it work after some number of failures in a row.
+- **May the server's clock jump forward?** Leases go by that clock, so a jump ends them early, and
+  two workers may then convert the same record at once. That's an exception to rule 2. The
+  alternative is a timer that ignores the clock, with every lease starting again after a restart.
+- **Should a claim that slows down late be split sooner?** Its pace is averaged over its whole life,
+  so one that does 990 of 1,000 records at once and then stalls isn't slow for 16 minutes. The
+  alternative is to go by its recent pace, and to keep the released end from the same worker.
+- **Should a claim be limited in bytes?** A reply of over 1 MiB, such as 5,000 keys of 210 bytes,
+  isn't kept for a retry, which gets 409 `already_done`. The worker can find the claim in
+  `GET /claims` and give it back, or let it lapse. The alternative is to hand out fewer long keys.
 
 ## Rules that must always hold
 1. Every record is always in exactly one state: waiting, claimed, done or set aside.
@@ -24,20 +41,17 @@
   again. Each request that finds no work marks one slow claim, the one that would finish last, and
   its owner is asked for half of what it has left.
 - The end that a split releases goes to whoever asks next, and a worker may split unasked.
-- Records whose claims have lapsed least often are handed out first. Among those, one that has failed
-  alone goes ahead of the rest, but never to the worker that it failed on.
-  With only one worker, it waits, and the job doesn't finish.
+- Records whose claims have lapsed least often are handed out first. Among those, one that has
+  failed alone goes ahead of the rest, but never to the worker that it failed on.
 - A failure releases the rest of its claim too.
 - A lapsed claim's unreported records go back in two halves, and the log names the worker. A record
   that silently kills every worker ends up alone, and is offered again, behind other work, until
   someone reports on it.
 - A claim lapses only when some worker asks its job for work. Until then it counts as claimed, and a
   late report is accepted.
-- Leases go by the server's clock, so setting that forward ends them early.
 - A report can't go back on an earlier one: a lower `done_to` is refused.
+- A record that failed once and was then done still shows that failure.
 - A rerun forgets a record's failures, and reopens a finished job. Workers have to ask again.
-- A claim's reply of over 1 MiB isn't kept for a retry, which gets 409 `already_done`. The worker
-  can find the claim in `GET /claims` and give it back, or let it lapse.
 - An idempotency key is kept on disk for a day, and a caller may send any number of them.
 - A page of keys or a rerun is taken whole or not at all.
 - Keys are compared byte for byte, and needn't be sorted. Two jobs may have the same key.

@@ -13,7 +13,8 @@ are set aside for the operator to fix and rerun.
 
 Use long random tokens, and give each worker its own name. It listens on `HOST` and `PORT`
 (127.0.0.1:8080), and keeps its data in the folder `DATA` (data/). Five million keys took about a
-minute to submit, 140 MB of memory and 400 MB of disk.
+minute to submit, 140 MB of memory and 400 MB of disk. Random 36-byte keys took three minutes and
+740 MB of disk.
 
 In another shell, run a job of four records, of which S-3 is bad:
 
@@ -96,6 +97,8 @@ for its tables, and the library's for who is calling and what the request says.
 - A failure is held against a record only when the worker that holds it reports a failed batch of
   just that record. It's set aside only on such a report, when a different worker's is already held
   against it.
+- Who a record has failed on isn't forgotten, until it has been set aside and is put back to wait.
+  That only an operator's rerun puts it back is only tested.
 - A job has one key for each record, and no others. A key never changes its text or its position.
 
 These are proved of today's functions. Turning their answers into JSON is only tested.
@@ -120,6 +123,7 @@ worker sent is only tested, beyond what the first list says.
 The rest is only tested: the rest of sign-in, which role may call each route, that valid requests
 are accepted, the lists, the choice of what to hand out or split, that a lapsed claim is taken back,
 reruns, that a job finishes, and surviving crashes. The tests compare the server with a model of each
-record, simulate races, crashes and disk faults, and run the built server through a large job and the
-largest requests (test/full_size.py). The server can't check that a worker keeps the rules above, and
-the proofs about leases go by the server's clock.
+record, simulate races, crashes and disk faults, and run the built server through a large job, the
+largest requests and a broken worker (the scripts in test/). The server can't check that a worker
+keeps the rules above, and the proofs about leases go by the server's clock. That a claim's id finds
+that claim and no other is checked on every report.
