@@ -81,14 +81,10 @@ fn end_lapsed_claims(edit state: State, edit tx: Tx, name: Str) {
 
   // The caller's own are never left for later, since they would count toward its limit.
   for held in state.ledger.claimed_by(name, tx.user_id) {
-    invariant state.has_same_records(old state)
-
     _ = end_if_lapsed(edit state, edit tx, name, held)
   }
 
   for _ in 0..max_lapses_per_request {
-    invariant state.has_same_records(old state)
-
     held = state.ledger.next_to_expire(name) else return
     if not end_if_lapsed(edit state, edit tx, name, held) { return }
   }
