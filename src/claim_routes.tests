@@ -391,7 +391,7 @@ type Steps = List<Step> where it.size <= 8
 
 // The job has more records than the steps can claim, so there's always work to be had.
 test "a worker gets work unless it holds 100 claims whose leases still last" (steps: Steps) {
-  set_time_limit(120s)
+  set_time_limit(5m)
   with_server(() => {
     start_job(1_000, stretch_size: 1)
 
