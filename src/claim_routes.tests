@@ -172,6 +172,35 @@ test "a claim isn't slow until it has lasted its job's slow_seconds" {
   })
 }
 
+test "a worker that slows down late is relieved at twice its job's slow_seconds" {
+  with_server(() => {
+    start_job(1_000, stretch_size: 1_000, slow_seconds: 1)
+    ann = hold("ann", "0..1000")
+    _ = ann.progress(900)
+    wait(1.5s)
+    expect span(ask("bo")) == "wait"
+    expect ann.progress(900).body == `{"done_to":900,"end":1000}`
+    wait(1s)
+    expect span(ask("bo")) == "wait"
+    expect ann.progress(900).body == `{"done_to":900,"end":1000,"split_at":950}`
+    expect ann.split(900, 950).status() == 200
+    _ = hold("bo", "950..1000")
+  })
+}
+
+test "a claim with one record left is never asked to split" {
+  with_server(() => {
+    start_job(1_000, stretch_size: 1_000, slow_seconds: 1)
+    ann = hold("ann", "0..1000")
+    _ = ann.progress(999)
+    for pause in [1.5s, 1s, 50s] {
+      wait(pause)
+      expect span(ask("bo")) == "wait"
+      expect ann.progress(999).body == `{"done_to":999,"end":1000}`
+    }
+  })
+}
+
 test "a split can't hand over what's done, or take back what was given up" {
   with_server(() => {
     start_job(10)

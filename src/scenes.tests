@@ -18,9 +18,15 @@ pub fn client(name: Str) -> TestClient {
 pub fn operator() -> TestClient { client("olga") }
 
 // Creates the job "j", with the keys "k0", "k1" and so on.
-pub fn submit(records: Size, stretch_size: Int = 100, lease_seconds: Int? = none) {
+pub fn submit(
+  records: Size,
+  stretch_size: Int = 100,
+  lease_seconds: Int? = none,
+  slow_seconds: Int? = none,
+) {
   var job = json.object().put("name", "j").put("stretch_size", stretch_size)
   if lease_seconds is some(seconds) { job = job.put("lease_seconds", seconds) }
+  if slow_seconds is some(seconds) { job = job.put("slow_seconds", seconds) }
   expect operator().post("/jobs", job.finish()).status() == 201
   page = json.object().put("from", 0).put("keys", List.filled_by(records, i => "k{i}")).finish()
   expect operator().post("/jobs/j/keys", page).status() == 200
@@ -33,8 +39,13 @@ pub fn counts() -> Text {
     .join(", ")
 }
 
-pub fn start_job(records: Size, stretch_size: Int = 100, lease_seconds: Int? = none) {
-  submit(records, stretch_size, lease_seconds)
+pub fn start_job(
+  records: Size,
+  stretch_size: Int = 100,
+  lease_seconds: Int? = none,
+  slow_seconds: Int? = none,
+) {
+  submit(records, stretch_size, lease_seconds, slow_seconds)
   expect operator().post("/jobs/j/start", "").status() == 204
 }
 
