@@ -201,6 +201,23 @@ test "a claim with one record left is never asked to split" {
   })
 }
 
+test "an idle worker has a claim asked to split exactly when it's slow, by its pace or its age" {
+  done = each(0..12)
+  age = Duration.from_seconds(each(1..6)) + 500ms  // The time that requests take can't decide.
+  with_server(() => {
+    start_job(12, slow_seconds: 2)
+    ann = hold("ann", "0..12")
+    _ = ann.progress(done)
+    wait(age)
+    expect span(ask("bo")) == "wait"
+
+    left = 12 - done
+    is_slow = age >= 4s or (age >= 2s and age * left > 2s * max(done, 1))
+    split_at = if is_slow and left >= 2 { ",\"split_at\":{12 - left / 2}" } else { "" }
+    expect ann.progress(done).body == "\{\"done_to\":{done},\"end\":12{split_at}}"
+  })
+}
+
 test "a split can't hand over what's done, or take back what was given up" {
   with_server(() => {
     start_job(10)

@@ -16,6 +16,16 @@ fn is_slow(held: Stretch, now: Moment, patience: Duration) -> Bool {
 
 // Returns the slow claim that would finish last, of those that can be split and haven't been asked.
 pub fn claim_to_split(claims: [Stretch], now: Moment, patience: Duration) -> Stretch? {
+  // However well a claim began, it can't keep a worker idle for more than twice `patience`.
+  claim every held in claims {
+    if held.status is :claimed(lease)
+        and held.end - lease.done_to >= 2
+        and not lease.is_split_wanted
+        and now - lease.claimed_at >= patience + patience {
+      result is not none
+    }
+  }
+
   claims
     .filter(held => held.count(:claimed) >= 2 and not held.lease().is_split_wanted)
     .filter(held => is_slow(held, now, patience))
