@@ -19,9 +19,6 @@
 - **May the server's clock jump forward?** Leases go by that clock, so a jump ends them early, and
   two workers may then convert the same record at once. That's an exception to rule 2. The
   alternative is a timer that ignores the clock, with every lease starting again after a restart.
-- **Should a claim that slows down late be split sooner?** Its pace is averaged over its whole life,
-  so one that does 990 of 1,000 records at once and then stalls isn't slow for 16 minutes. The
-  alternative is to go by its recent pace, and to keep the released end from the same worker.
 - **Should a claim be limited in bytes?** A reply of over 1 MiB, such as 5,000 keys of 210 bytes,
   isn't kept for a retry, which gets 409 `already_done`. The worker can find the claim in
   `GET /claims` and give it back, or let it lapse. The alternative is to hand out fewer long keys.
@@ -38,8 +35,9 @@
 
 ## Other rules
 - A claim is slow once it has lasted `slow_seconds` and, at its pace so far, needs longer than that
-  again. Each request that finds no work marks one slow claim, the one that would finish last, and
-  its owner is asked for half of what it has left.
+  again. Once it has lasted twice `slow_seconds`, it's slow whatever its pace. Each request that
+  finds no work marks one slow claim, the one that would finish last, and its owner is asked for half
+  of what it has left. A claim with one record left is never asked.
 - The end that a split releases goes to whoever asks next, and a worker may split unasked.
 - Records whose claims have lapsed least often are handed out first. Among those, one that has
   failed alone goes ahead of the rest, but never to the worker that it failed on.

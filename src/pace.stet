@@ -9,9 +9,11 @@ fn time_left(held: Stretch, now: Moment) -> Duration {
   (now - held.lease().claimed_at) * held.count(:claimed) / max(held.count(:done), 1)
 }
 
-// A young claim is never slow, since its pace isn't known yet.
+// A young claim is never slow, since its pace isn't known yet. An old one always is, since a fast
+// start would hide a late slowdown.
 fn is_slow(held: Stretch, now: Moment, patience: Duration) -> Bool {
-  now - held.lease().claimed_at >= patience and time_left(held, now) > patience
+  age = now - held.lease().claimed_at
+  age >= patience * 2 or (age >= patience and time_left(held, now) > patience)
 }
 
 // Returns the slow claim that would finish last, of those that can be split and haven't been asked.

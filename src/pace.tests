@@ -31,6 +31,12 @@ test "a claim that's young, nearly finished or down to one record is left alone"
   expect chosen([held(0, 1)], 1h) is none
 }
 
+test "a claim that has lasted twice as long is slow, but one that would finish later comes first" {
+  nearly_done = held(998, 1000)
+  expect chosen([nearly_done], 20s - 1ms) is none and chosen([nearly_done], 20s) == nearly_done
+  expect chosen([nearly_done, held(1, 10)], 20s) == held(1, 10)
+}
+
 test "a clock that jumps either way breaks nothing" {
   expect chosen([held(0, 5000)], -1h) is none
   expect chosen([held(0, 5000)], 24h * 365 * 10_000) is not none

@@ -23,7 +23,7 @@ pub type Seconds = Int where 1 <= it <= 86_400
 pub data Job {
   stretch_size: PageSize,    // the most records in one claim
   lease_seconds: Seconds,    // how long a claim lasts after its worker's latest report
-  slow_seconds: Seconds,     // A claim is slow once it has taken this long, and needs longer still.
+  slow_seconds: Seconds,     // how long a claim lasts before it can count as slow
   is_started: Bool = false,  // Keys are added before the start, and claimed after it.
 }
 
