@@ -1,5 +1,5 @@
 import tasks
-import server/scenarios { kill, move_clock, power_loss, start, wait }
+import server/scenarios { Reply, kill, move_clock, power_loss, start, wait }
 import ./scenes { Held, ask, client, counts, hold, operator, span, start_job, submit, with_server }
 
 with scenarios
@@ -503,5 +503,46 @@ test "workers that crash while they hold other claims set aside only the bad rec
 
     expect counts() == "1 waiting, 0 claimed, 0 done, 1 set aside"
     expect operator().get("/jobs/j/set-aside").text_at("records.0.key") == "k{bad}"
+  })
+}
+
+// Gives one page of keys to a job with the largest stretches. Ann sends every request for work
+// twice, and then finishes the claim. Returns her claims, which have every key once, in order.
+fn claim_with_retries(keys: [Text]) -> List<Reply> {
+  _ = operator().post("/jobs", `{"name":"j","stretch_size":5000}`)
+  _ = operator().post("/jobs/j/keys", json.object().put("from", 0).put("keys", keys).finish())
+  _ = operator().post("/jobs/j/start", "")
+
+  var claims = List<Reply>(), done_to = 0
+  while done_to < keys.size {
+    ann = client("ann").with_header("idempotency-key", "from-{done_to}")
+    answer = ann.post("/jobs/j/claims", "")
+    retry = ann.post("/jobs/j/claims", "")
+    expect retry.status() == 200
+    expect retry.body == answer.body
+
+    end = answer.int_at("end")
+    expect answer.int_at("start") == done_to
+    expect json.decode<List<Text>>(answer.json_at("keys")) == keys[done_to..end]
+    expect Held { worker: "ann", id: answer.text_at("id") }.progress(end).status() == 200
+    claims.push(answer)
+    done_to = end
+  }
+
+  expect span(ask("ann")) == "finished"
+  claims
+}
+
+fn keys_after(prefix: Str) -> List<Text> { List.filled_by(5_000, i => "{prefix}{i.zero_pad(4)}") }
+
+test "a request for work can be retried, however long its keys are in JSON" {
+  set_time_limit(5m)
+  prefix = each("\u{1}".repeat(252), "0".repeat(252), "\"".repeat(120))
+  with_server(() => { _ = claim_with_retries(keys_after(prefix)) })
+}
+
+test "keys of 100 digits come 5,000 to a claim" {
+  with_server(() => {
+    expect claim_with_retries(keys_after("0".repeat(96))).map(one => span(one)) == ["0..5000"]
   })
 }
