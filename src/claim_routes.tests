@@ -546,3 +546,27 @@ test "keys of 100 digits come 5,000 to a claim" {
     expect claim_with_retries(keys_after("0".repeat(96))).map(one => span(one)) == ["0..5000"]
   })
 }
+
+type Turn = Int where 0 <= it <= 5_000
+type Spread = Int where 1 <= it <= 64
+
+// The keys are filled with one character up to `turn`, and with another from there on.
+test "whatever the keys hold, a claim can be retried, and is cut short only when it's near 1 MiB" (
+  fillers: (Char, Char),
+  turn: Turn,
+  spread: Spread,
+) {
+  set_time_limit(5m)
+  keys = List.filled_by(5_000, i => {
+    filler = if i < turn { fillers.0 } else { fillers.1 }
+    "{i.zero_pad(4)}" + "{filler}".repeat((252 - i % spread) / filler.utf8_size())
+  })
+
+  with_server(() => {
+    for answer in claim_with_retries(keys) {
+      if keys.get(answer.int_at("end")) is some(next) {
+        expect answer.body.size + json.encode(next).size > (1 << 20) - 256
+      }
+    }
+  })
+}
