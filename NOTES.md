@@ -19,9 +19,6 @@
 - **May the server's clock jump forward?** Leases go by that clock, so a jump ends them early, and
   two workers may then convert the same record at once. That's an exception to rule 2. The
   alternative is a timer that ignores the clock, with every lease starting again after a restart.
-- **Should a claim be limited in bytes?** A reply of over 1 MiB, such as 5,000 keys of 210 bytes,
-  isn't kept for a retry, which gets 409 `already_done`. The worker can find the claim in
-  `GET /claims` and give it back, or let it lapse. The alternative is to hand out fewer long keys.
 
 ## Rules that must always hold
 1. Every record is always in exactly one state: waiting, claimed, done or set aside.
@@ -32,6 +29,8 @@
 5. The keys that I submitted stay as I submitted them, and no key is in a job twice. A claim's keys
    are those of its own records.
 6. A bad record doesn't hold up the good ones: with two working workers, a job finishes.
+7. A request for work that's retried with its idempotency key, while that's kept, gets the claim that
+   it got before. README.md has the one exception, a server that's short of memory or disk.
 
 ## Other rules
 - A claim is slow once it has lasted `slow_seconds` and, at its pace so far, needs longer than that

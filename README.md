@@ -65,6 +65,14 @@ takes `limit` (100, up to 5,000) and `cursor`, which is the `next` of the page b
 | `POST /claims/:id/failure` | Reports `done_to`, and that the batch from there to `failed_to` failed, with a `reason` of up to 4,096 bytes. This ends the claim |
 | `GET /claims` | Lists the caller's own claims, as after a restart |
 
+So that a retry can get the same reply, a claim's keys take at most 1,048,320 bytes (1 MiB less 256)
+as JSON, counting each one's quotes, escapes and comma. If `stretch_size` keys would take more, the
+claim has fewer records. Keys of up to 206 letters and digits come 5,000 to a claim.
+
+While the server's memory (`STET_MEMORY`) is half full or its disk is nearly full, the store keeps no
+reply of over 2,000 bytes, and a retry of one gets 409 `already_done`. The worker should then find
+the claim in `GET /claims`, and give it back.
+
 ## What a worker has to do
 
 - **Convert a claim's records in order,** in batches of any size. The claim is over when `done_to`

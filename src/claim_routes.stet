@@ -18,6 +18,12 @@ const max_claims_per_worker = 100
 // This keeps one change short. The next request for work ends any others.
 const max_lapses_per_request = 100
 
+// The store keeps no larger reply, so a retry wouldn't get it.
+pub const max_reply_bytes = 1 << 20
+
+// This leaves room for the rest of a claim's reply.
+const max_key_bytes_per_claim = max_reply_bytes - 256
+
 pub fn add_routes(edit router: http.Router<Text>) {
   router.write("POST /jobs/:job/claims", ask_for_work)
   router.read("GET /claims", list_claims)
@@ -110,13 +116,25 @@ fn assign(edit state: State, edit tx: Tx, name: Str, waiting: Stretch) -> Assign
   }
 
   job = state.job(name)
-  id = tx.new_id()
-  pieces = waiting.hand_out(id, tx.user_id, job.stretch_size, tx.now, job.lease_end(tx.now))
-  state.replace(name, waiting, pieces, tx)
+  start = waiting.start
+  var keys = state.keys.between(name, start, min(start + job.stretch_size, waiting.end))
+  keys.truncate(count_that_fit(keys))
 
-  (start, end) = (pieces[0].start, pieces[0].end)
-  keys = state.keys.between(name, start, end)
-  Assignment { id, start, end, lease_seconds: job.lease_seconds, keys }
+  id = tx.new_id()
+  pieces = waiting.hand_out(id, tx.user_id, keys.size, tx.now, job.lease_end(tx.now))
+  state.replace(name, waiting, pieces, tx)
+  Assignment { id, start, end: pieces[0].end, lease_seconds: job.lease_seconds, keys }
+}
+
+// Returns how many of the first keys one reply can carry.
+fn count_that_fit(keys: [RecordKey]) -> Size {
+  var bytes = 0
+  for index, key in keys {
+    bytes += json.encode(key).size + ",".size
+    if bytes > max_key_bytes_per_claim { return index }
+  }
+
+  keys.size
 }
 
 fn ask_for_split(edit state: State, tx: Tx, name: Str, job: Job) {

@@ -38,7 +38,11 @@ fn main() {
   host = settings.host("HOST") else "127.0.0.1"
   port = settings.port("PORT") else 8080
   tokens = access.Tokens.from_settings()
-  http_config = http.Config { max_body: 65_536, staff_role: access.operator_role }
+  http_config = http.Config {
+    max_body: 65_536,
+    max_kept_response: claim_routes.max_reply_bytes,
+    staff_role: access.operator_role,
+  }
 
   // A worker may send an idempotency key with each of millions of requests. They're kept on disk.
   store_options = saved_state.Options { max_idempotency_keys_per_caller: system.no_limit }

@@ -103,7 +103,7 @@ pub fn Stretch.hand_out(
   end = @start + min(most, @size())
   lease = Lease { id, worker, done_to: @start, claimed_at: now, expires_at }
   var pieces: List<Stretch> = [Stretch { ..self, end, status: :claimed(lease) }]
-  add_part(edit pieces, end, @end, :waiting)
+  add_part(edit pieces, end, @end, :waiting, @lapses)
   pieces
 }
 

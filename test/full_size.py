@@ -74,8 +74,12 @@ def send_largest_requests():
     operator.post("/jobs/wide/keys", {"from": 0, "keys": keys})
     operator.post("/jobs/wide/start")
 
-    claim = ann.post("/jobs/wide/claims")
-    assert claim["keys"] == keys
+    # The first 690 of these keys fill a reply.
+    retrying = Client("ann")
+    retrying.headers["idempotency-key"] = "widest"
+    claim = retrying.post("/jobs/wide/claims")
+    assert claim["keys"] == keys[:690]
+    assert retrying.post("/jobs/wide/claims") == claim
     ann.post(f"/claims/{claim['id']}/split", {"done_to": 0, "at": 0})
 
     # A converter that fails on everything leaves the longest list of records to fix.
