@@ -57,3 +57,15 @@ test "a rerun that names any other record changes nothing" {
     expect counts() == "0 waiting, 0 claimed, 1 done, 2 set aside"
   })
 }
+
+test "starting a job again leaves its records set aside" {
+  with_server(() => {
+    start_job(1)
+    for worker in ["ann", "bo"] { _ = hold(worker, "0..1").fail_batch(0, 1) }
+    expect operator().post("/jobs/j/start", "").status() == 204
+    expect counts() == "0 waiting, 0 claimed, 0 done, 1 set aside"
+    expect operator().get("/jobs/j/set-aside").json_at("records.0.failures")
+      == `[{"worker":"ann","reason":"crash on ann"},{"worker":"bo","reason":"crash on bo"}]`
+    expect span(ask("cy")) == "finished"
+  })
+}
