@@ -24,7 +24,8 @@
 1. Every record is always in exactly one state: waiting, claimed, done or set aside.
 2. A split never hands over records that the first worker may still process. While its lease lasts,
    a worker loses only what it gives up itself, and a lease lasts as long as its worker was told.
-3. A record is set aside only after failing alone on two different workers.
+3. A record is set aside only after failing alone on two different workers. It then stays set aside
+   until an operator reruns it.
 4. A record is done only when the worker that holds it says so, and then it stays done.
 5. The keys that I submitted stay as I submitted them, and no key is in a job twice. A claim's keys
    are those of its own records.

@@ -106,7 +106,7 @@ for its tables, and the library's for who is calling and what the request says.
   just that record. It's set aside only on such a report, when a different worker's is already held
   against it.
 - Who a record has failed on isn't forgotten, until it has been set aside and is put back to wait.
-  That only an operator's rerun puts it back is only tested.
+- A set-aside record stays just as it is, until an operator's rerun request names its job and its key.
 - A job has one key for each record, and no others. A key never changes its text or its position.
 
 These are proved of today's functions. Turning their answers into JSON is only tested.
@@ -130,8 +130,8 @@ worker sent is only tested, beyond what the first list says.
 
 The rest is only tested: the rest of sign-in, which role may call each route, that valid requests
 are accepted, the lists, the choice of what to hand out or split, that a lapsed claim is taken back,
-reruns, that a job finishes, and surviving crashes. The tests compare the server with a model of each
+that a rerun puts back every record that it names, that a job finishes, and surviving crashes. The tests compare the server with a model of each
 record, simulate races, crashes and disk faults, and run the built server through a large job, the
 largest requests and a broken worker (the scripts in test/). The server can't check that a worker
 keeps the rules above, and the proofs about leases go by the server's clock. That a claim's id finds
-that claim and no other is checked on every report.
+that claim and no other is checked on every report, and that a key finds its record on every rerun.

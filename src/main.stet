@@ -12,6 +12,7 @@ import ./access
 import ./claim_routes
 import ./job_routes
 import ./report_routes
+import ./rerun_orders { Rerun }
 import ./set_aside_routes
 import ./state { database }
 import ./worker_reports { FailedBatch, Progress, Report, Split }
@@ -23,6 +24,12 @@ claim before Report.new(claim_id, news) inside http.run_route {
     :split(split) => any http.has_read<Split>(_, _, sent) returned _ { sent == split }
     :failure(batch) => any http.has_read<FailedBatch>(_, _, sent) returned _ { sent == batch }
   }
+}
+
+// Orders to rerun records are only ever made for the job and the keys that their own request sent.
+claim before rerun_orders.orders_in(_, job, rerun) inside http.run_route {
+  any http.has_read<Text>(_, _, sent) returned _ { sent == job }
+    and any http.has_read<Rerun>(_, _, sent) returned _ { sent == rerun }
 }
 
 fn add_routes(edit router: http.Router<Text>) {

@@ -1,5 +1,7 @@
 // What has to be true whenever pieces take a stretch's place. `State.replace` has its callers
 // prove these, so they cover every route.
+import ./record_keys { RecordKey }
+import ./rerun_orders { RerunOrder }
 import ./stretch { Lease, Stretch }
 import ./worker_reports { News, Report }
 
@@ -109,6 +111,16 @@ pub spec fn remembers_failure(whole: Stretch, piece: Stretch) -> Bool {
   first = whole.first_failure else return true
   piece.first_failure?.worker == first.worker
     or (whole.status is :set_aside(_) and piece.status is :waiting)
+}
+
+// Whether an operator has ordered a rerun of the record that has this key.
+pub spec fn names_record(order: RerunOrder?, job: Str, key: RecordKey?) -> Bool {
+  order is some(given) and given.job == job and key == given.key
+}
+
+// A record that's set aside stays just as it is, until an operator's rerun puts it back to wait.
+pub spec fn stays_set_aside(whole: Stretch, piece: Stretch, is_rerun: Bool) -> Bool {
+  whole.status is not :set_aside(_) or piece == whole or (is_rerun and piece.status is :waiting)
 }
 
 spec fn has_failed_alone(piece: Stretch, news: News?) -> Bool {

@@ -2,12 +2,14 @@
 import error
 import json { Json }
 import server/http { Request, Response }
+import server/saved_state { Tx }
 import server/verbs { Verbs }
 import ./access { Operator }
-import ./job_routes { KeyPage, large_body }
+import ./job_routes { large_body }
 import ./record_keys { RecordKey }
 import ./report_routes { Paging }
-import ./state { database }
+import ./rerun_orders { Rerun, RerunOrder }
+import ./state { database, State }
 import ./stretch { Failure }
 
 pub fn add_routes(edit router: http.Router<Text>) {
@@ -35,23 +37,28 @@ fn list(_: Operator, request: Request, job: Str, paging: Paging) -> BadRecords {
   })
 }
 
-data Rerun is Json { keys: KeyPage }
-
 fn rerun(operator: Operator, request: Request, job: Str, fixed: Rerun) -> Response {
+  orders = rerun_orders.orders_in(operator, job, fixed)
   database.write(request, operator, (state, tx) => {
     if not state.jobs.has(job) { fail error.not_found() }
 
-    for index, key in fixed.keys {
-      position = state.keys.position_of(job, key)
-        else fail error.conflict("The job doesn't have keys[{index}].", code: "unknown_key")
-      stretch = state.ledger.stretch_at(job, position)
-      if stretch.status is not :set_aside(_) {
-        fail error.conflict("keys[{index}] isn't set aside.", code: "not_set_aside")
-      }
-
-      state.replace(job, stretch, [stretch.rerun()], tx)
-    }
-
+    for index, order in orders { put_back(edit state, tx, order, index) }
     http.empty(204)
   })
+}
+
+// `index` is where the order's key was in the request.
+fn put_back(edit state: State, tx: Tx, order: RerunOrder, index: Int) {
+  claim state.has_same_records(old state)
+
+  position = state.keys.position_of(order.job, order.key)
+    else fail error.conflict("The job doesn't have keys[{index}].", code: "unknown_key")
+  stretch = state.ledger.stretch_at(order.job, position)
+  if stretch.status is not :set_aside(_) {
+    fail error.conflict("keys[{index}] isn't set aside.", code: "not_set_aside")
+  }
+
+  // A proof can't see into the index of keys.
+  if state.keys.at(order.job, stretch.start) != order.key { panic("a key finds its own record") }
+  state.replace(order.job, stretch, [stretch.rerun()], tx, order: order)
 }

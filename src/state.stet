@@ -4,6 +4,7 @@ import server/store
 import ./ledger { Ledger }
 import ./promises
 import ./record_keys { RecordKeys }
+import ./rerun_orders { RerunOrder }
 import ./stretch { Stretch }
 import ./worker_reports { Report }
 
@@ -48,7 +49,8 @@ pub fn State.is_finished(self, name: Str) -> Bool {
 }
 
 // Puts pieces in a stretch's place. This is the only way that a record's state changes, so every
-// route has to prove the promises. Pass `report` if the change is made on a worker's word.
+// route has to prove the promises. Pass `report` if the change is made on a worker's word, and
+// `order` if it's a rerun.
 pub fn State.replace(
   edit self,
   job: Str,
@@ -56,6 +58,7 @@ pub fn State.replace(
   pieces: [Stretch],
   tx: Tx,
   report: Report? = none,
+  order: RerunOrder? = none,
 ) {
   spec news = promises.holders_news(whole, tx.user_id, report)
   proved require promises.keeps_every_record(whole, pieces)
@@ -66,6 +69,9 @@ pub fn State.replace(
   }
 
   proved require every piece in pieces { promises.remembers_failure(whole, piece) }
+
+  spec is_rerun = promises.names_record(order, job, (old @keys).key_at(job, whole.start))
+  proved require every piece in pieces { promises.stays_set_aside(whole, piece, is_rerun) }
 
   spec seconds = (old @jobs).row(job)?.lease_seconds
   proved require every piece in pieces {
