@@ -20,12 +20,14 @@ type Step =
   | split(back: Few, done: Few, size: Few)
   | fail_batch(back: Few, done: Few, size: Few)
   | fail_alone(Name)
+  | go_silent(Name)
   | pause
   | crash
   | rerun(Index)
 
-data Record { state: Text = "waiting", failed_on: List<Text> = [] }
-data Hold { held: Held, done_to: Int, end: Int, renewed_at: Int }
+// `silent_on` has the worker of each claim of this record alone that has lapsed.
+data Record { state: Text = "waiting", failed_on: List<Text> = [], silent_on: List<Text> = [] }
+data Hold { held: Held, start: Int, done_to: Int, end: Int, renewed_at: Int }
 
 data Model {
   records: List<Record> = List.filled(record_count, Record {}),
@@ -52,8 +54,11 @@ fn Record.is_open_to(self, worker: Str) -> Bool {
 // Returns whether the worker got a claim.
 fn Model.ask_for_work(edit self, worker: Str) -> Bool {
   for index in 0..@holds.size {
-    done_to = @holds[index].done_to
-    if @seconds - @holds[index].renewed_at >= lease_seconds { @settle(index, done_to, done_to) }
+    hold = copy @holds[index]
+    if hold.done_to == hold.end or @seconds - hold.renewed_at < lease_seconds { continue }
+
+    if hold.end == hold.start + 1 { @records[hold.start].silent_on.push(hold.held.worker) }
+    @settle(index, hold.done_to, hold.done_to)
   }
 
   answer = ask(worker)
@@ -69,7 +74,7 @@ fn Model.ask_for_work(edit self, worker: Str) -> Bool {
   expect answer.json_at("keys") == json.encode(List.filled_by(end - start, i => "k{start + i}"))
   @mark(start, end, "claimed")
   held = Held { worker, id: answer.text_at("id") }
-  @holds.push(Hold { held, done_to: start, end, renewed_at: @seconds })
+  @holds.push(Hold { held, start, done_to: start, end, renewed_at: @seconds })
   true
 }
 
@@ -133,6 +138,7 @@ fn Model.take_step(edit self, step: Step) {
     :split(back, done, size) => @split(latest - back, done, size)
     :fail_batch(back, done, size) => @fail_batch(latest - back, done, size)
     :fail_alone(worker) => if @ask_for_work(worker.name) { @fail_batch(latest + 1, 0, 1) }
+    :go_silent(worker) => if @ask_for_work(worker.name) { @pause(lease_seconds) }
     :pause => @pause(65)  // One pause is inside a lease, and two are past it.
     :crash => {
       kill()
@@ -156,6 +162,7 @@ fn Model.compare(self) {
   }
 
   for worker in Name.all { @compare_claims(worker.name) }
+  @compare_stuck()
 
   expect counts()
     == ["waiting", "claimed", "done", "set_aside"]
@@ -171,6 +178,20 @@ fn Model.compare_claims(self, worker: Str) {
   for hold in held {
     hold.expect_in(listed, "claims.{ids.find(hold.held.id) else panic("it's listed")}.")
   }
+}
+
+fn Model.compare_stuck(self) {
+  var stuck = List<Text>()
+  for position, record in @records {
+    lapses = record.silent_on.size
+    if lapses < 2 or record.state == "done" or record.state == "set_aside" { continue }
+
+    listed = json.object().put("key", "k{position}").put("position", position).put("lapses", lapses)
+    stuck.push(listed.put("last_worker", record.silent_on[lapses - 1]).finish())
+  }
+
+  expect operator().get("/jobs/j/stuck").json_at("records") == "[{stuck.join(",")}]"
+  expect operator().get("/jobs/j").int_at("stuck") == stuck.size
 }
 
 // Two workers try each claim as one batch, which fails if it has a bad record.
@@ -245,6 +266,7 @@ test "whatever the other records do to their workers, each good one gets done" (
     for position, kind in kinds {
       state = model.records[position].state
       expect (state == "done") == (kind is :good) and (state == "set_aside") == (kind is :bad)
+      if kind is :deadly { expect model.records[position].silent_on.size >= 2 }
     }
   })
 }
