@@ -5,11 +5,6 @@
   word, one dead machine would stall the job. So a claim is a lease, and a worker promises to stop
   when it runs out. What it converted but never reported is handed out again, so the conversion has
   to be safe to repeat on a record.
-- **Is silence a failure?** Taken as no, since a bad network would then set good records aside. So a
-  worker has to outlive its converter's crash, or report the failure once it has restarted. If it's
-  down for longer than its lease, that report may be too late. A record that always does this is
-  never set aside: the others get done, but the job doesn't finish, and it goes on killing workers.
-  Should two lapses on a lone record count as failures, or the operator be able to set it aside?
 - **What makes two workers different?** Their names, which the operator ties to their tokens. A
   record that has failed alone waits for a second name, so with only one worker the job doesn't
   finish.
@@ -32,6 +27,7 @@
 6. A bad record doesn't hold up the good ones: with two working workers, a job finishes.
 7. A request for work that's retried with its idempotency key, while that's kept, gets the claim that
    it got before. README.md has the one exception, a server that's short of memory or disk.
+8. No number of lapses sets a record aside or counts as its failure.
 
 ## Other rules
 - A claim is slow once it has lasted `slow_seconds` and, at its pace so far, needs longer than that
@@ -45,6 +41,9 @@
 - A lapsed claim's unreported records go back in two halves, and the log names the worker. A record
   that silently kills every worker ends up alone, and is offered again, behind other work, until
   someone reports on it.
+- A lapse counts toward being stuck, on any worker, if the claim's `end` is then its `start` + 1. So
+  a claim that a split has cut to one record counts, and a larger one with one record left doesn't.
+  A failure or a split keeps the count, and a rerun clears it. Older data starts from none.
 - A claim lapses only when some worker asks its job for work. Until then it counts as claimed, and a
   late report is accepted.
 - A report can't go back on an earlier one: a lower `done_to` is refused.

@@ -51,11 +51,12 @@ takes `limit` (100, up to 5,000) and `cursor`, which is the `next` of the page b
 | `POST /jobs` | Creates a job: `name`, and optionally `stretch_size` (1,000, up to 5,000), `lease_seconds` (60) and `slow_seconds` (10) |
 | `POST /jobs/:job/keys` | Adds up to 5,000 `keys` of up to 256 bytes. `from` is how many the job has so far |
 | `POST /jobs/:job/start` | Closes the list of keys, and opens the job to workers |
-| `GET /jobs`, `GET /jobs/:job` | Counts the records in each state, and says if it `is_finished`. Workers may ask too |
+| `GET /jobs`, `GET /jobs/:job` | Counts the records in each state and those that are `stuck`, and says if it `is_finished`. Workers may ask too |
 | `GET /jobs/:job/set-aside` | Lists the records to fix, each with its two failures |
 | `POST /jobs/:job/rerun` | Puts up to 5,000 set-aside `keys` back to waiting |
+| `GET /jobs/:job/stuck` | Lists the stuck `records` by position, each with its `key`, `position`, `lapses` and `last_worker` |
 | `GET /jobs/:job/record?key=…` | Shows one record's state |
-| `GET /jobs/:job/stretches/:state` | Lists what's `waiting`, `claimed`, `done` or `set_aside`, as when a job seems stuck |
+| `GET /jobs/:job/stretches/:state` | Lists what's `waiting`, `claimed`, `done` or `set_aside`, as when a job seems stalled |
 
 | Worker | |
 |-|-|
@@ -72,6 +73,19 @@ claim has fewer records. Keys of up to 206 letters and digits come 5,000 to a cl
 While the server's memory (`STET_MEMORY`) is half full or its disk is nearly full, the store keeps no
 reply of over 2,000 bytes, and a retry of one gets 409 `already_done`. The worker should then find
 the claim in `GET /claims`, and give it back.
+
+## When a record is stuck
+
+A record is *stuck* once two claims of it alone have lapsed, until it's done or set aside. It's
+probably taking its workers down before they can report. Silence isn't failure, so it still counts as
+waiting or claimed, it's still offered, and its job won't finish until a worker reports on it.
+
+1. Get its `key` from `GET /jobs/:job/stuck`, and look in the log of its `last_worker` for what
+   happened. If that was a bad network or a restart, the next claim will finish the record.
+2. Otherwise fix the record or the converter, and restart any workers that are down. It needs no
+   rerun, and leaves the list when a worker has done it.
+3. If you can't fix it yet, have your workers outlive the crash and report it, as below. Once it has
+   failed alone on two of them, it's set aside and the job can finish.
 
 ## What a worker has to do
 

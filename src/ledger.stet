@@ -11,6 +11,7 @@ data StretchIndexes {
   worker: store.Index<(Text, Text)>,  // by worker and job
   lease_id: store.Index<Text>,
   expiry: store.Index<(Text, Moment)>,  // by job and the end of the lease
+  stuck: store.Index<Text>,             // by job
 }
 
 StretchIndexes is store.Indexes<(Text, Int), Stretch> {
@@ -24,6 +25,8 @@ StretchIndexes is store.Indexes<(Text, Int), Stretch> {
     for state in RecordState.all {
       if stretch.count(state) > 0 { @state.add_amount((job, state.name), stretch.count(state)) }
     }
+
+    if stretch.is_stuck() { @stuck.add(job) }
 
     match stretch.status {
       :waiting => @waiting.add((job, stretch.lapses, stretch.first_failure?.worker else ""))
@@ -95,6 +98,15 @@ pub fn Ledger.page(
 ) -> store.Page<Stretch> {
   @stretches
     .all_with_key(it => it.state, (job, state.name))
+    .page(cursor, limit, (_, stretch) => some(copy stretch))
+}
+
+pub fn Ledger.count_stuck(self, job: Str) -> Int { @stretches.count_by(it => it.stuck, job) }
+
+// Returns a page of the stuck records, each of which is a stretch of its own.
+pub fn Ledger.stuck_page(self, job: Str, cursor: Str, limit: Int) -> store.Page<Stretch> {
+  @stretches
+    .all_with_key(it => it.stuck, job)
     .page(cursor, limit, (_, stretch) => some(copy stretch))
 }
 

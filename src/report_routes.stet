@@ -13,6 +13,7 @@ pub fn add_routes(edit router: http.Router<Text>) {
   router.read("GET /jobs/:job", show_job)
   router.read("GET /jobs/:job/record", show_record)
   router.read("GET /jobs/:job/stretches/:state", list_stretches)
+  router.read("GET /jobs/:job/stuck", list_stuck)
 }
 
 pub data Paging is http.Query { cursor: Text = "", limit: PageSize = 100 }
@@ -29,6 +30,7 @@ data JobView is Json {
   claimed: Int,
   done: Int,
   set_aside: Int,
+  stuck: Int,  // These are also counted as waiting or claimed.
 }
 
 fn JobView.of(state: State, name: Str, job: Job) -> JobView {
@@ -44,6 +46,7 @@ fn JobView.of(state: State, name: Str, job: Job) -> JobView {
     claimed: state.ledger.count(name, :claimed),
     done: state.ledger.count(name, :done),
     set_aside: state.ledger.count(name, :set_aside),
+    stuck: state.ledger.count_stuck(name),
   }
 }
 
@@ -119,4 +122,26 @@ fn list_stretches(
 
 fn holder(stretch: Stretch, state: RecordState) -> Text? {
   if state is :claimed { stretch.lease().worker } else { none }
+}
+
+data StuckRecord is Json { key: RecordKey, position: Int, lapses: Int, last_worker: Text }
+data StuckRecords is Json { records: List<StuckRecord>, next: Text? }
+
+fn list_stuck(_: Operator, request: Request, job: Str, paging: Paging) -> StuckRecords {
+  database.read(request, state => {
+    if not state.jobs.has(job) { fail error.not_found() }
+
+    page = state.ledger.stuck_page(job, paging.cursor, paging.limit)
+    records = page.items.map(one => {
+      lapsed = one.lone_lapses else panic("a stuck record has lapsed alone")
+      StuckRecord {
+        key: state.keys.at(job, one.start),
+        position: one.start,
+        lapses: lapsed.count,
+        last_worker: lapsed.last_worker,
+      }
+    })
+
+    StuckRecords { records, next: page.next }
+  })
 }

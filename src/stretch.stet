@@ -23,6 +23,9 @@ pub type Reason = Text where it.size <= 4_096
 // A worker's report that a record failed when it was tried alone.
 pub data Failure is Json { worker: Text, reason: Reason }
 
+// How many claims of one record alone have lapsed, and who held the latest.
+pub data LoneLapses { count: Size, last_worker: Text }
+
 // A record that's set aside has its second failure here.
 pub type Status = waiting | claimed(Lease) | done | set_aside(Failure)
 
@@ -34,9 +37,11 @@ pub data Stretch {
   first_failure: Failure? = none,
   // How many claims on these records have lapsed. A reported failure may reset it.
   lapses: Size = 0,
+  lone_lapses: LoneLapses? = none,  // Only a rerun clears these.
 }
   where start < end
     and (first_failure is none or end - start == 1)
+    and (lone_lapses is none or end - start == 1)
     and fits(status, start, end, first_failure)
 
 fn fits(status: Status, start: Position, end: Position, first_failure: Failure?) -> Bool {
@@ -74,6 +79,11 @@ pub fn Stretch.state_of(self, position: Int) -> RecordState {
 pub fn Stretch.failures(self) -> List<Failure> {
   first = @first_failure else return []
   if @status is :set_aside(second) { [first, second] } else { [first] }
+}
+
+// Whether it's one record that keeps taking its workers down before they can report.
+pub fn Stretch.is_stuck(self) -> Bool {
+  @status is :waiting | :claimed(_) and @lone_lapses is some(lapsed) and lapsed.count >= 2
 }
 
 pub fn Stretch.lease(self) -> Lease {
@@ -235,7 +245,11 @@ pub fn Stretch.lapse(self) -> List<Stretch> {
   claim every piece in result { piece.first_failure == @first_failure }
 
   lapses = @lapses + 1
-  if @size() == 1 { return [Stretch { ..self, status: :waiting, lapses }] }
+  if @size() == 1 {
+    count = (@lone_lapses?.count else 0) + 1
+    lone_lapses = LoneLapses { count, last_worker: @lease().worker }
+    return [Stretch { ..self, status: :waiting, lapses, lone_lapses }]
+  }
 
   done_to = @lease().done_to
   var pieces = List<Stretch>()
@@ -244,12 +258,12 @@ pub fn Stretch.lapse(self) -> List<Stretch> {
   pieces
 }
 
-// Its failures were before the fix, so they no longer count.
+// Its failures and lapses were before the fix, so they no longer count.
 pub fn Stretch.rerun(self) -> Stretch {
   require @status is :set_aside(_)
   claim result.status is :waiting and result.first_failure is none
 
-  Stretch { start: @start, end: @end, status: :waiting, lapses: 0 }
+  Stretch { start: @start, end: @end, status: :waiting, lapses: 0, lone_lapses: none }
 }
 
 fn Stretch.failed_alone(self, position: Position, take failure: Failure) -> Stretch {
@@ -257,7 +271,13 @@ fn Stretch.failed_alone(self, position: Position, take failure: Failure) -> Stre
     return Stretch { ..self, status: :set_aside(failure) }
   }
 
-  Stretch { start: position, end: position + 1, status: :waiting, first_failure: failure }
+  Stretch {
+    start: position,
+    end: position + 1,
+    status: :waiting,
+    first_failure: failure,
+    lone_lapses: @lone_lapses,
+  }
 }
 
 fn Stretch.outside_claim(self) -> OutsideClaim {
