@@ -121,6 +121,8 @@ for its tables, and the library's for who is calling and what the request says.
   against it.
 - Who a record has failed on isn't forgotten, until it has been set aside and is put back to wait.
 - A set-aside record stays just as it is, until an operator's rerun request names its job and its key.
+- A record's count of `lapses` goes up by one, and names the worker, just when a claim of it alone
+  lapses. Only a rerun clears it. That two make it stuck, and listing it, are only tested.
 - A job has one key for each record, and no others. A key never changes its text or its position.
 
 These are proved of today's functions. Turning their answers into JSON is only tested.

@@ -123,6 +123,23 @@ pub spec fn stays_set_aside(whole: Stretch, piece: Stretch, is_rerun: Bool) -> B
   whole.status is not :set_aside(_) or piece == whole or (is_rerun and piece.status is :waiting)
 }
 
+// A record's count goes up by one when a claim of it alone ends without its worker's word, and is
+// cleared when it's put back after being set aside. Nothing else changes it.
+pub spec fn counts_lone_lapses(whole: Stretch, piece: Stretch, news: News?) -> Bool {
+  if whole.status is :set_aside(_) and piece.status is :waiting { return piece.lone_lapses is none }
+
+  if whole.status is :claimed(lease)
+      and whole.end - whole.start == 1
+      and news is none
+      and not still_holds(lease, piece, whole.start, whole.end) {
+    return piece.lone_lapses is some(lapsed)
+      and lapsed.count == (whole.lone_lapses?.count else 0) + 1
+      and lapsed.last_worker == lease.worker
+  }
+
+  piece.lone_lapses == whole.lone_lapses
+}
+
 spec fn has_failed_alone(piece: Stretch, news: News?) -> Bool {
   news is some(:failure(batch))
     and batch.done_to == piece.start
