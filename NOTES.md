@@ -1,35 +1,29 @@
 # Notes
 
 ## Open questions about the spec
-- **What happens to a worker that goes silent?** The spec doesn't say. If its records waited for its
-  word, one dead machine would stall the job. So a claim is a lease, and a worker promises to stop
-  when it runs out. What it converted but never reported is handed out again, so the conversion has
-  to be safe to repeat on a record.
-- **What makes two workers different?** Their names, which the operator ties to their tokens. A
-  record that has failed alone waits for a second name, so with only one worker the job doesn't
-  finish.
 - **Should a worker that fails on everything be stopped?** It isn't. One such worker breaks the job
   into single records, which the others then do one at a time, and two set good records aside. The
   alternative is to refuse it work after some number of failures in a row.
-- **May the server's clock jump forward?** Leases go by that clock, so a jump ends them early, and
-  two workers may then convert the same record at once. That's an exception to rule 2. The
-  alternative is a timer that ignores the clock, with every lease starting again after a restart.
 
 ## Rules that must always hold
 1. Every record is always in exactly one state: waiting, claimed, done or set aside.
 2. A split never hands over records that the first worker may still process. While its lease lasts,
-   a worker loses only what it gives up itself, and a lease lasts as long as its worker was told.
+   a worker loses only what it gives up itself, and a lease lasts as long as its worker was told, by
+   the server's clock.
 3. A record is set aside only after failing alone on two different workers. It then stays set aside
    until an operator reruns it.
 4. A record is done only when the worker that holds it says so, and then it stays done.
 5. The keys that I submitted stay as I submitted them, and no key is in a job twice. A claim's keys
    are those of its own records.
-6. A bad record doesn't hold up the good ones: with two working workers, a job finishes.
+6. A bad record doesn't hold up the good ones: with two working workers, a job finishes, unless a
+   record stays stuck.
 7. A request for work that's retried with its idempotency key, while that's kept, gets the claim that
    it got before. README.md has the one exception, a server that's short of memory or disk.
 8. No number of lapses sets a record aside or counts as its failure.
 
 ## Other rules
+- Workers differ by name. A record that has failed alone waits for a second name, so with only one
+  worker its job doesn't finish.
 - A claim is slow once it has lasted `slow_seconds` and, at its pace so far, needs longer than that
   again. Once it has lasted twice `slow_seconds`, it's slow whatever its pace. Each request that
   finds no work marks one slow claim, the one that would finish last, and its owner is asked for half

@@ -16,6 +16,9 @@ Use long random tokens, and give each worker its own name. It listens on `HOST` 
 minute to submit, 140 MB of memory and 400 MB of disk. Random 36-byte keys took three minutes and
 740 MB of disk.
 
+**Don't set the server's clock forward while workers hold claims.** Leases go by that clock, so that
+ends them early, and two workers may then convert the same record at once.
+
 In another shell, run a job of four records, of which S-3 is bad:
 
     call() {  # who, path, and a body for a POST
