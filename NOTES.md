@@ -17,8 +17,8 @@
    are those of its own records.
 6. A bad record doesn't hold up the good ones: with two working workers, a job finishes, unless a
    record stays stuck.
-7. A request for work that's retried with its idempotency key, while that's kept, gets the claim that
-   it got before. README.md has the one exception, a server that's short of memory or disk.
+7. A request for work that's retried with its idempotency key, while that's kept, gets the claim
+   that it got before. README.md has the one exception, a server that's short of memory or disk.
 8. No number of lapses sets a record aside or counts as its failure.
 
 ## Other rules
@@ -26,8 +26,8 @@
   worker its job doesn't finish.
 - A claim is slow once it has lasted `slow_seconds` and, at its pace so far, needs longer than that
   again. Once it has lasted twice `slow_seconds`, it's slow whatever its pace. Each request that
-  finds no work marks one slow claim, the one that would finish last, and its owner is asked for half
-  of what it has left. A claim with one record left is never asked.
+  finds no work marks one slow claim, the one that would finish last, and its owner is asked for
+  half of what it has left. A claim with one record left is never asked.
 - The end that a split releases goes to whoever asks next, and a worker may split unasked.
 - Records whose claims have lapsed least often are handed out first. Among those, one that has
   failed alone goes ahead of the rest, but never to the worker that it failed on.

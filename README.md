@@ -73,9 +73,9 @@ So that a retry can get the same reply, a claim's keys take at most 1,048,320 by
 as JSON, counting each one's quotes, escapes and comma. If `stretch_size` keys would take more, the
 claim has fewer records. Keys of up to 206 letters and digits come 5,000 to a claim.
 
-While the server's memory (`STET_MEMORY`) is half full or its disk is nearly full, the store keeps no
-reply of over 2,000 bytes, and a retry of one gets 409 `already_done`. The worker should then find
-the claim in `GET /claims`, and give it back.
+While the server's memory (`STET_MEMORY`) is half full or its disk is nearly full, the store keeps
+no reply of over 2,000 bytes, and a retry of one gets 409 `already_done`. The worker should then
+find the claim in `GET /claims`, and give it back.
 
 ## When a record is stuck
 
@@ -123,7 +123,7 @@ for its tables, and the library's for who is calling and what the request says.
   just that record. It's set aside only on such a report, when a different worker's is already held
   against it.
 - Who a record has failed on isn't forgotten, until it has been set aside and is put back to wait.
-- A set-aside record stays just as it is, until an operator's rerun request names its job and its key.
+- A set-aside record stays just as it is, until an operator's rerun names its job and its key.
 - A record's count of `lapses` goes up by one, and names the worker, just when a claim of it alone
   lapses. Only a rerun clears it. That two make it stuck, and listing it, are only tested.
 - A job has one key for each record, and no others. A key never changes its text or its position.
@@ -136,6 +136,8 @@ These are proved of today's functions. Turning their answers into JSON is only t
 - Adding keys never puts one in a job twice, provided that the store's index finds every key. That
   proviso is only tested, since a proof can't see into an index on disk. The store also checks for
   a duplicate at run time, on every change.
+- If any claim has lasted twice `slow_seconds`, has two records left and hasn't been asked to split,
+  then some claim is chosen to be asked. Which one, and telling its worker, are only tested.
 - A token signs in as an operator only if it wasn't found among the workers'.
 - A stretch's counts agree with its records' states, and looking up a position finds its stretch.
   Adding up a job's counts, and so saying that it's finished, is only tested.
@@ -149,8 +151,9 @@ worker sent is only tested, beyond what the first list says.
 
 The rest is only tested: the rest of sign-in, which role may call each route, that valid requests
 are accepted, the lists, the choice of what to hand out or split, that a lapsed claim is taken back,
-that a rerun puts back every record that it names, that a job finishes, and surviving crashes. The tests compare the server with a model of each
-record, simulate races, crashes and disk faults, and run the built server through a large job, the
-largest requests and a broken worker (the scripts in test/). The server can't check that a worker
-keeps the rules above, and the proofs about leases go by the server's clock. That a claim's id finds
-that claim and no other is checked on every report, and that a key finds its record on every rerun.
+that a rerun puts back every record that it names, that a claim can be retried, that a job finishes,
+and surviving crashes. The tests compare the server with a model of each record, simulate races,
+crashes and disk faults, and run the built server through a large job, the largest requests and a
+broken worker (the scripts in test/). The server can't check that a worker keeps the rules above,
+and the proofs about leases go by the server's clock. That a claim's id finds that claim and no
+other is checked on every report, and that a key finds its record on every rerun.
