@@ -1,9 +1,8 @@
 # Notes
 
 ## Open questions about the spec
-- **Should a worker that fails on everything be stopped?** It isn't. One such worker breaks the job
-  into single records, which the others then do one at a time, and two set good records aside. The
-  alternative is to refuse it work after some number of failures in a row.
+- **Does resuming a worker that isn't suspended clear its streak?** It does, since the streak counts
+  from when it "was resumed". The alternative is that such a request changes nothing.
 
 ## Rules that must always hold
 1. Every record is always in exactly one state: waiting, claimed, done or set aside.
@@ -11,15 +10,18 @@
    a worker loses only what it gives up itself, and a lease lasts as long as its worker was told, by
    the server's clock.
 3. A record is set aside only after failing alone on two different workers. It then stays set aside
-   until an operator reruns it.
+   until an operator reruns it, by its key or by a worker that it failed on.
 4. A record is done only when the worker that holds it says so, and then it stays done.
 5. The keys that I submitted stay as I submitted them, and no key is in a job twice. A claim's keys
    are those of its own records.
-6. A bad record doesn't hold up the good ones: with two working workers, a job finishes, unless a
-   record stays stuck.
+6. A bad record doesn't hold up the good ones: with two working workers that aren't suspended, a job
+   finishes, unless a record stays stuck.
 7. A request for work that's retried with its idempotency key, while that's kept, gets the claim
    that it got before. README.md has the one exception, a server that's short of memory or disk.
 8. No number of lapses sets a record aside or counts as its failure.
+9. No record becomes set aside on a failure from a worker that's suspended at that moment. That goes
+   for both of its failures, and for the one that suspends the worker.
+10. A suspended worker gets no new claim in that job until an operator resumes it.
 
 ## Other rules
 - Workers differ by name. A record that has failed alone waits for a second name, so with only one
@@ -42,6 +44,14 @@
   late report is accepted.
 - A report can't go back on an earlier one: a lower `done_to` is refused.
 - A record that failed once and was then done still shows that failure.
+- A failed batch is one failure in its worker's counts, whatever its size. A suspended worker's
+  reports are counted like any other's, and its failed batches are halved.
+- Only a failure that adds to a streak can suspend. So after `max_streak` is lowered, a worker that's
+  past it goes on until its next such failure. The records that a report finishes clear the streak
+  before its failure is counted.
+- A suspended worker's earlier failure stays on a waiting record until another takes its place, so it
+  counts again if the worker is resumed first.
+- A suspended worker gets `wait` even if it holds 100 claims, and others may still ask it to split.
 - A rerun forgets a record's failures, and reopens a finished job. Workers have to ask again.
 - An idempotency key is kept on disk for a day, and a caller may send any number of them.
 - A page of keys or a rerun is taken whole or not at all.
