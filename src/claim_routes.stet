@@ -123,6 +123,7 @@ fn assign(edit state: State, edit tx: Tx, name: Str, waiting: Stretch) -> Assign
   id = tx.new_id()
   pieces = waiting.hand_out(id, tx.user_id, keys.size, tx.now, job.lease_end(tx.now))
   state.replace(name, waiting, pieces, tx)
+  state.roster.enroll(name, tx.user_id)
   Assignment { id, start, end: pieces[0].end, lease_seconds: job.lease_seconds, keys }
 }
 
@@ -202,6 +203,11 @@ fn take_report(edit state: State, tx: Tx, report: Report) -> Remaining {
 
   Claim { job, stretch } = own_claim(state, tx, report.claim_id)
   expires_at = state.job(job).lease_end(tx.now)
+
+  // If the report is refused further down, these counts are undone with the rest of the change.
+  finished = stretch.newly_done(report.news.done_to()) catch e { fail refusal(e) }
+  state.roster.count_done(job, tx.user_id, finished)
+
   match report.news {
     :progress(Progress { done_to }) => {
       advanced = stretch.advance(done_to, expires_at) catch e { fail refusal(e) }
@@ -214,6 +220,7 @@ fn take_report(edit state: State, tx: Tx, report: Report) -> Remaining {
       Remaining { done_to, end: at }
     }
     :failure(FailedBatch { done_to, failed_to, reason }) => {
+      state.roster.count_failure(job, tx.user_id)
       pieces = stretch.fail_batch(done_to, failed_to, reason) catch e { fail refusal(e) }
       state.replace(job, stretch, pieces, tx, report)
       Remaining { done_to, end: done_to }

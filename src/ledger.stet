@@ -10,8 +10,9 @@ data StretchIndexes {
   waiting: store.Index<(Text, Int, Text)>,  // by job, lapses and who it failed on alone, or ""
   worker: store.Index<(Text, Text)>,  // by worker and job
   lease_id: store.Index<Text>,
-  expiry: store.Index<(Text, Moment)>,  // by job and the end of the lease
-  stuck: store.Index<Text>,             // by job
+  expiry: store.Index<(Text, Moment)>,      // by job and the end of the lease
+  stuck: store.Index<Text>,                 // by job
+  set_aside_by: store.Index<(Text, Text)>,  // by job and each worker that it failed on
 }
 
 StretchIndexes is store.Indexes<(Text, Int), Stretch> {
@@ -35,7 +36,10 @@ StretchIndexes is store.Indexes<(Text, Int), Stretch> {
         @lease_id.add_unique(lease.id)
         @expiry.add((job, lease.expires_at))
       }
-      :done | :set_aside(_) => {}
+      :done => {}
+      :set_aside(_) => for failure in stretch.failures() {
+        @set_aside_by.add((job, failure.worker))
+      }
     }
   }
 }
@@ -108,6 +112,11 @@ pub fn Ledger.stuck_page(self, job: Str, cursor: Str, limit: Int) -> store.Page<
   @stretches
     .all_with_key(it => it.stuck, job)
     .page(cursor, limit, (_, stretch) => some(copy stretch))
+}
+
+// Returns how many records are set aside with one of this worker's failures.
+pub fn Ledger.count_set_aside_by(self, job: Str, worker: Str) -> Int {
+  @stretches.count_by(it => it.set_aside_by, (job, worker))
 }
 
 pub fn Ledger.count_claims(self, job: Str, worker: Str) -> Int {

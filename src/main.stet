@@ -16,6 +16,7 @@ import ./rerun_orders { Rerun }
 import ./set_aside_routes
 import ./state { database }
 import ./worker_reports { FailedBatch, Progress, Report, Split }
+import ./worker_routes
 
 // A report is only ever made of what its own request sent.
 claim before Report.new(claim_id, news) inside http.run_route {
@@ -37,6 +38,7 @@ fn add_routes(edit router: http.Router<Text>) {
   claim_routes.add_routes(edit router)
   report_routes.add_routes(edit router)
   set_aside_routes.add_routes(edit router)
+  worker_routes.add_routes(edit router)
   router.health("/healthz", () => true)
 }
 

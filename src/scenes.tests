@@ -39,6 +39,17 @@ pub fn counts() -> Text {
     .join(", ")
 }
 
+// Describes a worker as the operator's list for "j" shows it.
+pub fn standing(worker: Str) -> Text {
+  listed = operator().get("/jobs/j/workers")
+  names = List.filled_by(listed.int_at("workers.size"), i => listed.text_at("workers.{i}.name"))
+  at = names.find(worker) else return "not listed"
+  [done, failures, streak, set_aside] = ["done", "failures", "streak", "set_aside"].map(
+    field => listed.int_at("workers.{at}.{field}")
+  ) else panic("there are four")
+  "{done} done, {failures} failed, streak {streak}, {set_aside} set aside"
+}
+
 pub fn start_job(
   records: Size,
   stretch_size: Int = 100,

@@ -5,6 +5,7 @@ import ./ledger { Ledger }
 import ./promises
 import ./record_keys { RecordKeys }
 import ./rerun_orders { RerunOrder }
+import ./roster { Roster }
 import ./stretch { Stretch }
 import ./worker_reports { Report }
 
@@ -35,6 +36,7 @@ pub type State {
   pub jobs: store.Table<Text, Job> = store.Table(),  // by name
   pub keys: RecordKeys = RecordKeys(),
   pub ledger: Ledger = Ledger(),
+  pub roster: Roster = Roster(),
 }
 
 pub State is store.Tables
@@ -91,7 +93,7 @@ pub State is saved_state.Stored {
   // This runs after every change, whichever route made it.
   fn rules(before: State, after: State, edit tx: Tx) {
     // A new field won't compile until it's listed here.
-    State { jobs, keys, ledger } = after
+    State { jobs, keys, ledger, roster: _ } = after
 
     kept_keys = tx.keeps_rule("a submitted key never changes", keys.extends(before.keys))
     proved require kept_keys

@@ -96,6 +96,14 @@ pub fn Stretch.lease(self) -> Lease {
 // A report goes back on an earlier one, or is about records that its worker doesn't hold.
 pub data OutsideClaim { done_to: Position, end: Position }
 
+// Returns how many more records are done, if its worker reports those before `done_to`.
+pub fn Stretch.newly_done(self, done_to: Position) -> Size {
+  require @status is :claimed(_)
+
+  if not (@lease().done_to <= done_to <= @end) { fail @outside_claim() }
+  done_to - @lease().done_to
+}
+
 // Gives a worker the first records of a waiting stretch. The first piece is the claimed one.
 pub fn Stretch.hand_out(
   self,

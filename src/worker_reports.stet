@@ -10,6 +10,14 @@ pub data FailedBatch is Json { done_to: Position, failed_to: Position, reason: R
 
 pub type News = progress(Progress) | split(Split) | failure(FailedBatch)
 
+pub fn News.done_to(self) -> Position {
+  match self {
+    :progress(progress) => progress.done_to
+    :split(split) => split.done_to
+    :failure(batch) => batch.done_to
+  }
+}
+
 pub type Report { pub readonly claim_id: Text, pub readonly news: News }
 
 pub fn Report.new(claim_id: Str, take news: News) -> Report {

@@ -1,0 +1,47 @@
+// The workers that have taken part in each job, and how each has done there. Only this module can
+// edit them.
+import server/store
+
+pub data Standing {
+  done: Size = 0,      // records that it has reported done
+  failures: Size = 0,  // failed batches that it has reported
+  streak: Size = 0,    // its failures since it last finished a record
+}
+
+pub type Roster {
+  standings: store.Table<(Text, Text), Standing> = store.Table(),  // by job and worker
+}
+
+pub Roster is store.Tables { may edit }
+
+pub fn Roster.new() -> Roster { Roster {} }
+
+// Returns a page of a job's workers, by name.
+pub fn Roster.page(self, job: Str, cursor: Str, limit: Int) -> store.Page<(Text, Standing)> {
+  @standings.all().under(job).page(cursor, limit, (key, standing) => some((copy key.1, standing)))
+}
+
+// Lists a worker in a job, unless it's there already.
+pub fn Roster.enroll(edit self, job: Str, worker: Str) {
+  if not @standings.has((job, worker)) { @standings.insert((job, worker), Standing {}) }
+}
+
+// Counts the records that a report finishes, which may be none.
+pub fn Roster.count_done(edit self, job: Str, worker: Str, records: Size) {
+  var standing = @standing(job, worker)
+  standing.done += records
+  if records > 0 { standing.streak = 0 }
+  @standings.put((job, worker), standing)
+}
+
+pub fn Roster.count_failure(edit self, job: Str, worker: Str) {
+  var standing = @standing(job, worker)
+  standing.failures += 1
+  standing.streak += 1
+  @standings.put((job, worker), standing)
+}
+
+// A worker that isn't listed yet starts from nothing.
+fn Roster.standing(self, job: Str, worker: Str) -> Standing {
+  @standings.get((job, worker)) else Standing {}
+}
