@@ -220,7 +220,7 @@ fn take_report(edit state: State, tx: Tx, report: Report) -> Remaining {
       Remaining { done_to, end: at }
     }
     :failure(FailedBatch { done_to, failed_to, reason }) => {
-      state.roster.count_failure(job, tx.user_id)
+      state.roster.count_failure(job, tx.user_id, stretch.was_rerun)
       pieces = stretch.fail_batch(done_to, failed_to, reason) catch e { fail refusal(e) }
       state.replace(job, stretch, pieces, tx, report)
       Remaining { done_to, end: done_to }

@@ -26,12 +26,20 @@ type Step =
   | rerun(Index)
 
 // `silent_on` has the worker of each claim of this record alone that has lapsed.
-data Record { state: Text = "waiting", failed_on: List<Text> = [], silent_on: List<Text> = [] }
+data Record {
+  state: Text = "waiting",
+  failed_on: List<Text> = [],
+  silent_on: List<Text> = [],
+  was_rerun: Bool = false,
+}
+
 data Hold { held: Held, start: Int, done_to: Int, end: Int, renewed_at: Int }
+data Worker { done: Int = 0, failures: Int = 0, streak: Int = 0 }
 
 data Model {
   records: List<Record> = List.filled(record_count, Record {}),
   holds: List<Hold> = [],
+  workers: Map<Text, Worker> = Map(),  // those that have had a claim
   seconds: Int = 0,
 }
 
@@ -43,6 +51,12 @@ fn Model.mark(edit self, start: Int, end: Int, state: Str) {
 fn Model.settle(edit self, index: Int, done_to: Int, end: Int) {
   hold = copy @holds[index]
   @mark(hold.done_to, done_to, "done")
+  for _ in hold.done_to..done_to {
+    edit worker = @workers[hold.held.worker]
+    worker.done += 1
+    worker.streak = 0
+  }
+
   @mark(end, hold.end, "waiting")
   @holds[index] = Hold { ..hold, done_to, end, renewed_at: @seconds }
 }
@@ -73,6 +87,7 @@ fn Model.ask_for_work(edit self, worker: Str) -> Bool {
   expect end - start <= stretch_size and answer.int_at("lease_seconds") == lease_seconds
   expect answer.json_at("keys") == json.encode(List.filled_by(end - start, i => "k{start + i}"))
   @mark(start, end, "claimed")
+  if not @workers.has(worker) { @workers[worker] = Worker {} }
   held = Held { worker, id: answer.text_at("id") }
   @holds.push(Hold { held, start, done_to: start, end, renewed_at: @seconds })
   true
@@ -117,6 +132,10 @@ fn Model.fail_batch(edit self, index: Int, done: Int, size: Int) {
   if status != 204 { return }
 
   @settle(index, done_to, done_to)
+  edit worker = @workers[hold.held.worker]
+  worker.failures += 1
+  if not @records[done_to..done_to + size].any(record => record.was_rerun) { worker.streak += 1 }
+
   if size == 1 {
     edit record = @records[done_to]
     record.failed_on.push_unique(hold.held.worker)
@@ -127,7 +146,7 @@ fn Model.fail_batch(edit self, index: Int, done: Int, size: Int) {
 fn Model.rerun(edit self, position: Int) {
   status = operator().post("/jobs/j/rerun", "\{\"keys\":[\"k{position}\"]}").status()
   expect status == if @records[position].state == "set_aside" { 204 } else { 409 }
-  if status == 204 { @records[position] = Record {} }
+  if status == 204 { @records[position] = Record { was_rerun: true } }
 }
 
 fn Model.take_step(edit self, step: Step) {
@@ -163,6 +182,7 @@ fn Model.compare(self) {
 
   for worker in Name.all { @compare_claims(worker.name) }
   @compare_stuck()
+  @compare_workers()
 
   expect counts()
     == ["waiting", "claimed", "done", "set_aside"]
@@ -192,6 +212,25 @@ fn Model.compare_stuck(self) {
 
   expect operator().get("/jobs/j/stuck").json_at("records") == "[{stuck.join(",")}]"
   expect operator().get("/jobs/j").int_at("stuck") == stuck.size
+}
+
+fn Record.is_set_aside_by(self, worker: Str) -> Bool {
+  @state == "set_aside" and @failed_on.has(worker)
+}
+
+fn Model.compare_workers(self) {
+  listed = @workers.keys().sorted().map(name => {
+    worker = @workers[name]
+    json.object()
+      .put("name", name)
+      .put("done", worker.done)
+      .put("failures", worker.failures)
+      .put("streak", worker.streak)
+      .put("set_aside", @records.count(record => record.is_set_aside_by(name)))
+      .finish()
+  })
+
+  expect operator().get("/jobs/j/workers").json_at("workers") == "[{listed.join(",")}]"
 }
 
 // Two workers try each claim as one batch, which fails if it has a bad record.

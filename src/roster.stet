@@ -34,10 +34,11 @@ pub fn Roster.count_done(edit self, job: Str, worker: Str, records: Size) {
   @standings.put((job, worker), standing)
 }
 
-pub fn Roster.count_failure(edit self, job: Str, worker: Str) {
+// If the record `was_rerun`, the operator's fix may be what's wrong, so the streak doesn't grow.
+pub fn Roster.count_failure(edit self, job: Str, worker: Str, was_rerun: Bool) {
   var standing = @standing(job, worker)
   standing.failures += 1
-  standing.streak += 1
+  if not was_rerun { standing.streak += 1 }
   @standings.put((job, worker), standing)
 }
 

@@ -38,10 +38,12 @@ pub data Stretch {
   // How many claims on these records have lapsed. A reported failure may reset it.
   lapses: Size = 0,
   lone_lapses: LoneLapses? = none,  // Only a rerun clears these.
+  was_rerun: Bool = false,          // This is never cleared.
 }
   where start < end
     and (first_failure is none or end - start == 1)
     and (lone_lapses is none or end - start == 1)
+    and (not was_rerun or end - start == 1)
     and fits(status, start, end, first_failure)
 
 fn fits(status: Status, start: Position, end: Position, first_failure: Failure?) -> Bool {
@@ -271,7 +273,14 @@ pub fn Stretch.rerun(self) -> Stretch {
   require @status is :set_aside(_)
   claim result.status is :waiting and result.first_failure is none
 
-  Stretch { start: @start, end: @end, status: :waiting, lapses: 0, lone_lapses: none }
+  Stretch {
+    start: @start,
+    end: @end,
+    status: :waiting,
+    lapses: 0,
+    lone_lapses: none,
+    was_rerun: true,
+  }
 }
 
 fn Stretch.failed_alone(self, position: Position, take failure: Failure) -> Stretch {
@@ -285,6 +294,7 @@ fn Stretch.failed_alone(self, position: Position, take failure: Failure) -> Stre
     status: :waiting,
     first_failure: failure,
     lone_lapses: @lone_lapses,
+    was_rerun: @was_rerun,
   }
 }
 

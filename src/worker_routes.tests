@@ -81,3 +81,24 @@ test "a record counts toward both of its workers' set_aside, just while it's set
     }
   })
 }
+
+test "a failure of a record that has ever been rerun doesn't add to a streak" {
+  with_server(() => {
+    start_job(1)
+    for round in 1..=3 {
+      _ = hold("ann", "0..1").fail_batch(0, 1)
+
+      // Neither giving the record back nor a lapse forgets that it was rerun.
+      _ = hold("cy", "0..1").split(0, 0)
+      _ = hold("cy", "0..1")
+      wait(60s)
+
+      _ = hold("bo", "0..1").fail_batch(0, 1)
+      for name in ["ann", "bo"] {
+        expect standing(name) == "0 done, {round} failed, streak 1, 1 set aside"
+      }
+
+      expect operator().post("/jobs/j/rerun", `{"keys":["k0"]}`).status() == 204
+    }
+  })
+}
