@@ -49,7 +49,11 @@ test "every route refuses strangers, and the role that it isn't for" {
       route = "{method} {pattern}"
       if for_anyone.has(route) { continue }
 
-      path = pattern.replace(":job", "j").replace(":id", id).replace(":state", "done")
+      path = pattern
+        .replace(":job", "j")
+        .replace(":id", id)
+        .replace(":state", "done")
+        .replace(":name*", "ann")
       for stranger in [anonymous(), client("mallory")] {
         expect stranger.call(method, path, "").status() == 401
       }

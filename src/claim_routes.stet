@@ -69,6 +69,7 @@ fn find_work(edit state: State, edit tx: Tx, name: Str) -> Answer {
   if state.is_finished(name) { return :finished }
 
   end_lapsed_claims(edit state, edit tx, name)
+  if state.roster.is_suspended(name, tx.user_id) { return :wait }
   if state.ledger.count_claims(name, tx.user_id) >= max_claims_per_worker {
     fail error.conflict("You hold too many claims.", code: "too_many_claims")
   }

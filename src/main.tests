@@ -34,7 +34,7 @@ data Record {
 }
 
 data Hold { held: Held, start: Int, done_to: Int, end: Int, renewed_at: Int }
-data Worker { done: Int = 0, failures: Int = 0, streak: Int = 0 }
+data Worker { is_suspended: Bool = false, done: Int = 0, failures: Int = 0, streak: Int = 0 }
 
 data Model {
   records: List<Record> = List.filled(record_count, Record {}),
@@ -223,6 +223,7 @@ fn Model.compare_workers(self) {
     worker = @workers[name]
     json.object()
       .put("name", name)
+      .put("is_suspended", worker.is_suspended)
       .put("done", worker.done)
       .put("failures", worker.failures)
       .put("streak", worker.streak)
@@ -231,6 +232,8 @@ fn Model.compare_workers(self) {
   })
 
   expect operator().get("/jobs/j/workers").json_at("workers") == "[{listed.join(",")}]"
+  expect operator().get("/jobs/j").int_at("suspended")
+    == @workers.count((_, worker) => worker.is_suspended)
 }
 
 // Two workers try each claim as one batch, which fails if it has a bad record.

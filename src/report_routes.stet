@@ -30,7 +30,8 @@ data JobView is Json {
   claimed: Int,
   done: Int,
   set_aside: Int,
-  stuck: Int,  // These are also counted as waiting or claimed.
+  stuck: Int,      // These are also counted as waiting or claimed.
+  suspended: Int,  // workers
 }
 
 fn JobView.of(state: State, name: Str, job: Job) -> JobView {
@@ -47,6 +48,7 @@ fn JobView.of(state: State, name: Str, job: Job) -> JobView {
     done: state.ledger.count(name, :done),
     set_aside: state.ledger.count(name, :set_aside),
     stuck: state.ledger.count_stuck(name),
+    suspended: state.roster.count_suspended(name),
   }
 }
 

@@ -1,20 +1,38 @@
-// The workers that have taken part in each job, and how each has done there. Only this module can
-// edit them.
+// The workers that have taken part in each job, how each has done there, and which are suspended.
+// Only this module can edit them.
 import server/store
 
 pub data Standing {
+  is_suspended: Bool = false,
   done: Size = 0,      // records that it has reported done
   failures: Size = 0,  // failed batches that it has reported
-  streak: Size = 0,    // its failures since it last finished a record
+  streak: Size = 0,    // its failures since it last finished a record or was resumed
+}
+
+data StandingIndexes { suspended: store.Index<Text> }  // by job
+
+StandingIndexes is store.Indexes<(Text, Text), Standing> {
+  fn add_keys(edit self, key: (Text, Text), standing: Standing) {
+    if standing.is_suspended { @suspended.add(key.0) }
+  }
 }
 
 pub type Roster {
-  standings: store.Table<(Text, Text), Standing> = store.Table(),  // by job and worker
+  // By job and worker.
+  standings: store.Table<(Text, Text), Standing, store.InMemory, StandingIndexes> = store.Table(),
 }
 
 pub Roster is store.Tables { may edit }
 
 pub fn Roster.new() -> Roster { Roster {} }
+
+pub fn Roster.is_suspended(self, job: Str, worker: Str) -> Bool {
+  @standing(job, worker).is_suspended
+}
+
+pub fn Roster.count_suspended(self, job: Str) -> Int {
+  @standings.count_by(it => it.suspended, job)
+}
 
 // Returns a page of a job's workers, by name.
 pub fn Roster.page(self, job: Str, cursor: Str, limit: Int) -> store.Page<(Text, Standing)> {
@@ -40,6 +58,19 @@ pub fn Roster.count_failure(edit self, job: Str, worker: Str, was_rerun: Bool) {
   standing.failures += 1
   if not was_rerun { standing.streak += 1 }
   @standings.put((job, worker), standing)
+}
+
+// Returns false if the worker isn't listed in this job.
+pub fn Roster.suspend(edit self, job: Str, worker: Str) -> Bool {
+  @standings.update((job, worker), standing => { standing.is_suspended = true })
+}
+
+// Returns false if the worker isn't listed in this job.
+pub fn Roster.resume(edit self, job: Str, worker: Str) -> Bool {
+  @standings.update((job, worker), standing => {
+    standing.is_suspended = false
+    standing.streak = 0
+  })
 }
 
 // A worker that isn't listed yet starts from nothing.

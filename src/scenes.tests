@@ -47,7 +47,13 @@ pub fn standing(worker: Str) -> Text {
   [done, failures, streak, set_aside] = ["done", "failures", "streak", "set_aside"].map(
     field => listed.int_at("workers.{at}.{field}")
   ) else panic("there are four")
-  "{done} done, {failures} failed, streak {streak}, {set_aside} set aside"
+  suspended = if listed.json_at("workers.{at}.is_suspended") == "true" { ", suspended" } else { "" }
+  "{done} done, {failures} failed, streak {streak}, {set_aside} set aside{suspended}"
+}
+
+// Has the operator suspend, resume or rerun a worker in "j".
+pub fn order(action: Str, worker: Str) -> Reply {
+  operator().post("/jobs/j/workers/{worker}/{action}", "")
 }
 
 pub fn start_job(

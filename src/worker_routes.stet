@@ -1,15 +1,29 @@
-// The routes by which an operator sees which workers are failing.
+// The routes by which an operator sees which workers are failing, and stops them.
 import error
 import json { Json }
-import server/http { Request }
+import server/http { Request, Response, WithSlashes }
 import server/verbs { Verbs }
 import ./access { Operator }
 import ./report_routes { Paging }
 import ./state { database }
 
-pub fn add_routes(edit router: http.Router<Text>) { router.read("GET /jobs/:job/workers", list) }
+pub fn add_routes(edit router: http.Router<Text>) {
+  router.read("GET /jobs/:job/workers", list)
 
-data WorkerView is Json { name: Text, done: Int, failures: Int, streak: Int, set_aside: Int }
+  // A worker's name may have a slash.
+  router.write("POST /jobs/:job/workers/:name*/suspend", suspend)
+  router.write("POST /jobs/:job/workers/:name*/resume", resume)
+}
+
+data WorkerView is Json {
+  name: Text,
+  is_suspended: Bool,
+  done: Int,
+  failures: Int,
+  streak: Int,
+  set_aside: Int,
+}
+
 data WorkerPage is Json { workers: List<WorkerView>, next: Text? }
 
 fn list(_: Operator, request: Request, job: Str, paging: Paging) -> WorkerPage {
@@ -20,6 +34,7 @@ fn list(_: Operator, request: Request, job: Str, paging: Paging) -> WorkerPage {
     workers = page.items.map(((name, standing)) => {
       WorkerView {
         name,
+        is_suspended: standing.is_suspended,
         done: standing.done,
         failures: standing.failures,
         streak: standing.streak,
@@ -28,5 +43,19 @@ fn list(_: Operator, request: Request, job: Str, paging: Paging) -> WorkerPage {
     })
 
     WorkerPage { workers, next: page.next }
+  })
+}
+
+fn suspend(operator: Operator, request: Request, job: Str, name: WithSlashes) -> Response {
+  database.write(request, operator, (state, _) => {
+    if not state.roster.suspend(job, name.text) { fail error.not_found() }
+    http.empty(204)
+  })
+}
+
+fn resume(operator: Operator, request: Request, job: Str, name: WithSlashes) -> Response {
+  database.write(request, operator, (state, _) => {
+    if not state.roster.resume(job, name.text) { fail error.not_found() }
+    http.empty(204)
   })
 }

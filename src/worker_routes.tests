@@ -1,5 +1,9 @@
+import tasks
 import server/scenarios { kill, start, wait }
-import ./scenes { ask, client, hold, operator, span, standing, start_job, with_server }
+import ./main
+import ./scenes {
+  ask, client, counts, hold, operator, order, span, standing, start_job, token, with_server,
+}
 
 with scenarios
 
@@ -100,5 +104,97 @@ test "a failure of a record that has ever been rerun doesn't add to a streak" {
 
       expect operator().post("/jobs/j/rerun", `{"keys":["k0"]}`).status() == 204
     }
+  })
+}
+
+test "a suspended worker gets no work in that job until it's resumed" {
+  with_server(() => {
+    start_job(4, stretch_size: 2)
+    _ = hold("ann", "0..2").fail_batch(0, 2)
+    for _ in 0..2 { expect order("suspend", "ann").status() == 204 }
+    kill()
+    start([])
+    expect span(ask("ann")) == "wait"
+    expect standing("ann") == "0 done, 1 failed, streak 1, 0 set aside, suspended"
+    expect operator().get("/jobs/j").int_at("suspended") == 1
+    expect operator().get("/jobs").int_at("jobs.0.suspended") == 1
+
+    for _ in 0..2 { expect order("resume", "ann").status() == 204 }
+    expect standing("ann") == "0 done, 1 failed, streak 0, 0 set aside"
+    expect operator().get("/jobs/j").int_at("suspended") == 0
+    _ = hold("ann", "0..1")
+  })
+}
+
+test "only a listed worker of a known job can be suspended or resumed" {
+  action = each("suspend", "resume")
+  with_server(() => {
+    expect order(action, "ann").status() == 404
+    start_job(1)
+    _ = hold("ann", "0..1")
+    for name in ["bo", "zed", "Ann", "z".repeat(4_000)] {
+      expect order(action, name).status() == 404
+    }
+
+    expect operator().get("/jobs/j/workers").int_at("workers.size") == 1
+  })
+}
+
+test "a worker can be suspended and resumed whatever its name holds" {
+  name = "eu/west 1%é"
+  settings = [
+    "OPERATOR_TOKENS=olga:{token("olga")}",
+    "WORKER_TOKENS={json.object().put(token("ann"), name).finish()}",
+  ]
+
+  scenarios.run(main.main, settings: settings, () => {
+    start_job(2, stretch_size: 1)
+    _ = hold("ann", "0..1")
+    expect order("suspend", name.percent_encode()).status() == 204
+    expect span(ask("ann")) == "wait"
+    expect order("resume", name.percent_encode()).status() == 204
+    _ = hold("ann", "1..2")
+  })
+}
+
+test "a suspended worker's request ends lapsed claims, but asks nobody to split" {
+  with_server(() => {
+    start_job(10)
+    _ = hold("ann", "0..10").split(0, 0)
+    _ = order("suspend", "ann")
+    bo = hold("bo", "0..10")
+    wait(30s)
+    expect span(ask("ann")) == "wait"
+    expect bo.progress(1).body == `{"done_to":1,"end":10}`
+    wait(60s)
+    expect span(ask("ann")) == "wait"
+    expect counts() == "9 waiting, 0 claimed, 1 done, 0 set aside"
+  })
+}
+
+test "a suspended worker keeps its claims, however many, and is told when the job is finished" {
+  with_server(() => {
+    start_job(100, stretch_size: 1)
+    claims = List.filled_by(100, i => hold("ann", "{i}..{i + 1}"))
+    _ = order("suspend", "ann")
+    expect span(ask("ann")) == "wait"
+    for i, held in claims { expect held.progress(i + 1).status() == 200 }
+    expect span(ask("ann")) == "finished"
+    expect standing("ann") == "100 done, 0 failed, streak 0, 0 set aside, suspended"
+  })
+}
+
+test "when a suspension races a worker's requests, neither it nor a count is lost" {
+  with_server(() => {
+    start_job(3, stretch_size: 1)
+    claims = [hold("ann", "0..1"), hold("ann", "1..2")]
+    statuses = simulate(only: [], () => tasks.map_index(3, i => {
+      reply = if i == 2 { order("suspend", "ann") } else { claims[i].progress(i + 1) }
+      reply.status()
+    }))
+
+    expect statuses == [200, 200, 204]
+    expect standing("ann") == "2 done, 0 failed, streak 0, 0 set aside, suspended"
+    expect span(ask("ann")) == "wait"
   })
 }
