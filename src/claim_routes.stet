@@ -9,7 +9,7 @@ import ./ledger { Claim }
 import ./pace
 import ./record_keys { RecordKey }
 import ./state { database, Job, State }
-import ./stretch { OutsideClaim, Stretch }
+import ./stretch { OutsideClaim, Stretch, Suspended }
 import ./worker_reports { FailedBatch, Progress, Report, Split }
 
 // This stops a worker that's stuck in a loop from claiming a whole job.
@@ -222,7 +222,13 @@ fn take_report(edit state: State, tx: Tx, report: Report) -> Remaining {
     }
     :failure(FailedBatch { done_to, failed_to, reason }) => {
       state.roster.count_failure(job, tx.user_id, stretch.was_rerun)
-      pieces = stretch.fail_batch(done_to, failed_to, reason) catch e { fail refusal(e) }
+      suspended = Suspended {
+        holder: state.roster.is_suspended(job, tx.user_id),
+        earlier: stretch.first_failure is some(first)
+          and state.roster.is_suspended(job, first.worker),
+      }
+
+      pieces = stretch.fail_batch(done_to, failed_to, reason, suspended) catch e { fail refusal(e) }
       state.replace(job, stretch, pieces, tx, report)
       Remaining { done_to, end: done_to }
     }

@@ -2,7 +2,7 @@
 // nothing of stretches.
 import json
 import server/scenarios { Reply, kill, start, wait }
-import ./scenes { Held, ask, client, counts, operator, span, start_job, with_server }
+import ./scenes { Held, ask, client, counts, operator, order, span, start_job, with_server }
 
 const record_count = 7
 const stretch_size = 4
@@ -24,6 +24,8 @@ type Step =
   | pause
   | crash
   | rerun(Index)
+  | suspend(Name)
+  | resume(Name)
 
 // `silent_on` has the worker of each claim of this record alone that has lapsed.
 data Record {
@@ -65,6 +67,8 @@ fn Record.is_open_to(self, worker: Str) -> Bool {
   @state == "waiting" and not @failed_on.has(worker)
 }
 
+fn Model.is_suspended(self, worker: Str) -> Bool { @workers.get(worker)?.is_suspended == true }
+
 // Returns whether the worker got a claim.
 fn Model.ask_for_work(edit self, worker: Str) -> Bool {
   for index in 0..@holds.size {
@@ -76,7 +80,7 @@ fn Model.ask_for_work(edit self, worker: Str) -> Bool {
   }
 
   answer = ask(worker)
-  if not @records.any(record => record.is_open_to(worker)) {
+  if @is_suspended(worker) or not @records.any(record => record.is_open_to(worker)) {
     is_over = @records.all(record => record.state == "done" or record.state == "set_aside")
     expect span(answer) == if is_over { "finished" } else { "wait" }
     return false
@@ -136,8 +140,10 @@ fn Model.fail_batch(edit self, index: Int, done: Int, size: Int) {
   worker.failures += 1
   if not @records[done_to..done_to + size].any(record => record.was_rerun) { worker.streak += 1 }
 
-  if size == 1 {
+  if size == 1 and not worker.is_suspended {
+    trusted = @records[done_to].failed_on.filter(name => not @is_suspended(name))
     edit record = @records[done_to]
+    record.failed_on = trusted
     record.failed_on.push_unique(hold.held.worker)
     if record.failed_on.size == 2 { record.state = "set_aside" }
   }
@@ -147,6 +153,19 @@ fn Model.rerun(edit self, position: Int) {
   status = operator().post("/jobs/j/rerun", "\{\"keys\":[\"k{position}\"]}").status()
   expect status == if @records[position].state == "set_aside" { 204 } else { 409 }
   if status == 204 { @records[position] = Record { was_rerun: true } }
+}
+
+fn Model.suspend(edit self, name: Str) {
+  expect order("suspend", name).status() == if @workers.has(name) { 204 } else { 404 }
+  if edit @workers.get(name) is some(worker) { worker.is_suspended = true }
+}
+
+fn Model.resume(edit self, name: Str) {
+  expect order("resume", name).status() == if @workers.has(name) { 204 } else { 404 }
+  if edit @workers.get(name) is some(worker) {
+    worker.is_suspended = false
+    worker.streak = 0
+  }
 }
 
 fn Model.take_step(edit self, step: Step) {
@@ -164,6 +183,8 @@ fn Model.take_step(edit self, step: Step) {
       start([])
     }
     :rerun(position) => @rerun(position)
+    :suspend(worker) => @suspend(worker.name)
+    :resume(worker) => @resume(worker.name)
   }
 }
 
@@ -236,9 +257,11 @@ fn Model.compare_workers(self) {
     == @workers.count((_, worker) => worker.is_suspended)
 }
 
-// Two workers try each claim as one batch, which fails if it has a bad record.
+// Two workers that aren't suspended try each claim as one batch, which fails if it has a bad
+// record.
 fn Model.run_to_end(edit self, bad: [Index]) {
   @pause(lease_seconds)
+  for worker in ["ann", "bo"] { @resume(worker) }
   for _ in 0..3 * record_count {
     for worker in ["ann", "bo"] {
       if not @ask_for_work(worker) { continue }

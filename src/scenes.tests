@@ -51,6 +51,14 @@ pub fn standing(worker: Str) -> Text {
   "{done} done, {failures} failed, streak {streak}, {set_aside} set aside{suspended}"
 }
 
+// Describes a record of "j" by its state and who it has failed on, as in "set_aside ann bo".
+pub fn record(position: Int) -> Text {
+  shown = operator().get("/jobs/j/record?key=k{position}")
+  failed_on =
+    List.filled_by(shown.int_at("failures.size"), i => shown.text_at("failures.{i}.worker"))
+  ([shown.text_at("state")] + failed_on).join(" ")
+}
+
 // Has the operator suspend, resume or rerun a worker in "j".
 pub fn order(action: Str, worker: Str) -> Reply {
   operator().post("/jobs/j/workers/{worker}/{action}", "")

@@ -185,6 +185,9 @@ pub fn Stretch.split(self, done_to: Position, at: Position, expires_at: Moment) 
   pieces
 }
 
+// Whether a claim's worker is suspended, and whether the one that its record failed on before is.
+pub data Suspended { holder: Bool, earlier: Bool }
+
 // Ends a claim whose worker finished the records before `done_to`, and then failed on the batch
 // from there to `failed_to`.
 pub fn Stretch.fail_batch(
@@ -192,6 +195,7 @@ pub fn Stretch.fail_batch(
   done_to: Position,
   failed_to: Position,
   reason: Reason,
+  suspended: Suspended,
 ) -> List<Stretch> {
   require @status is :claimed(_)
   claim succeeds == (@lease().done_to <= done_to < failed_to <= @end)
@@ -199,16 +203,23 @@ pub fn Stretch.fail_batch(
     all_are(result, @start, done_to, :done) and all_are(result, failed_to, @end, :waiting)
   }
 
-  // The batch is set aside exactly when it's one record that has failed on another worker.
-  spec is_second = failed_to - done_to == 1 and @has_failed_elsewhere(@lease().worker)
+  // The batch is set aside exactly when it's one record that has failed on another worker, and
+  // neither of the two is suspended.
+  spec is_counted = failed_to - done_to == 1 and not suspended.holder
+  spec is_second = is_counted and @has_failed_elsewhere(@lease().worker) and not suspended.earlier
   claim if succeeds {
     all_are(result, done_to, failed_to, if is_second { :set_aside } else { :waiting })
   }
 
-  // The failure is held against a record exactly when that was the whole batch.
+  // The failure is held against a record exactly when that was the whole batch, and its worker
+  // isn't suspended. Otherwise any earlier one stays.
   claim if succeeds {
     every piece in result {
-      (piece.first_failure is not none) == (piece.start == done_to and failed_to - done_to == 1)
+      if is_counted and piece.start == done_to and not is_second {
+        piece.first_failure is some(first) and first.worker == @lease().worker
+      } else {
+        piece.first_failure == @first_failure
+      }
     }
   }
 
@@ -237,7 +248,7 @@ pub fn Stretch.fail_batch(
   var pieces = List<Stretch>()
   add_part(edit pieces, @start, done_to, :done)
   if failed_to - done_to == 1 {
-    pieces.push(@failed_alone(done_to, Failure { worker: lease.worker, reason }))
+    pieces.push(@failed_alone(done_to, Failure { worker: lease.worker, reason }, suspended))
   } else {
     add_halves(edit pieces, done_to, failed_to)
   }
@@ -283,8 +294,14 @@ pub fn Stretch.rerun(self) -> Stretch {
   }
 }
 
-fn Stretch.failed_alone(self, position: Position, take failure: Failure) -> Stretch {
-  if @first_failure is some(first) and first.worker != failure.worker {
+fn Stretch.failed_alone(
+  self,
+  position: Position,
+  take failure: Failure,
+  suspended: Suspended,
+) -> Stretch {
+  is_second = @first_failure is some(first) and first.worker != failure.worker
+  if is_second and not suspended.holder and not suspended.earlier {
     return Stretch { ..self, status: :set_aside(failure) }
   }
 
@@ -292,7 +309,7 @@ fn Stretch.failed_alone(self, position: Position, take failure: Failure) -> Stre
     start: position,
     end: position + 1,
     status: :waiting,
-    first_failure: failure,
+    first_failure: if suspended.holder { @first_failure } else { failure },
     lone_lapses: @lone_lapses,
     was_rerun: @was_rerun,
   }
