@@ -51,10 +51,11 @@ takes `limit` (100, up to 5,000) and `cursor`, which is the `next` of the page b
 
 | Operator | |
 |-|-|
-| `POST /jobs` | Creates a job: `name`, and optionally `stretch_size` (1,000, up to 5,000), `lease_seconds` (60) and `slow_seconds` (10) |
+| `POST /jobs` | Creates a job: `name`, and optionally `stretch_size` (1,000, up to 5,000), `lease_seconds` (60), `slow_seconds` (10) and `max_streak` (50, up to 1,000,000) |
 | `POST /jobs/:job/keys` | Adds up to 5,000 `keys` of up to 256 bytes. `from` is how many the job has so far |
 | `POST /jobs/:job/start` | Closes the list of keys, and opens the job to workers |
-| `GET /jobs`, `GET /jobs/:job` | Counts the records in each state and those that are `stuck`, and says if it `is_finished`. Workers may ask too |
+| `POST /jobs/:job/settings` | Changes `max_streak`, at any time. That itself suspends and resumes nobody |
+| `GET /jobs`, `GET /jobs/:job` | Counts the records in each state, those that are `stuck` and the `suspended` workers, and says if it `is_finished`. Workers may ask too |
 | `GET /jobs/:job/set-aside` | Lists the records to fix, each with its two failures |
 | `POST /jobs/:job/rerun` | Puts up to 5,000 set-aside `keys` back to waiting |
 | `GET /jobs/:job/workers` | Lists by `name` the `workers` that have had a claim or an accepted report |

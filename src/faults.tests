@@ -3,7 +3,7 @@ import tasks
 import server/access_test { Customer }
 import server/request_search
 import server/scenarios { Reply }
-import ./scenes { ask, client, counts, hold, operator, span, start_job, with_server }
+import ./scenes { ask, client, counts, hold, operator, span, standing, start_job, with_server }
 
 with scenarios
 
@@ -65,6 +65,7 @@ test "whatever fails, one worker's retried failure doesn't set a record aside" {
     _ = simulate(() => post_once("ann", path, batch))
     expect post_once("ann", path, batch).status() == 204
     expect counts() == "1 waiting, 0 claimed, 3 done, 0 set aside"
+    expect standing("ann") == "3 done, 1 failed, streak 1, 0 set aside"
     _ = hold("bo", "3..4").fail_batch(3, 4)
     expect counts() == "0 waiting, 0 claimed, 3 done, 1 set aside"
   })

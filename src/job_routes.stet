@@ -1,10 +1,11 @@
-// The routes by which an operator submits a job.
+// The routes by which an operator submits a job, and changes its settings.
 import error
 import json { Json }
 import server/http { Created, Reply, Request, Response }
 import server/verbs { Verbs }
 import ./access { Operator }
 import ./record_keys { DuplicateKey, Position, RecordKey, RecordKeys }
+import ./roster { MaxStreak }
 import ./state { database, max_page_size, Job, JobName, PageSize, Seconds }
 
 // This has room for a full page of the longest keys, even if JSON escapes every byte.
@@ -16,6 +17,7 @@ pub fn add_routes(edit router: http.Router<Text>) {
   router.write("POST /jobs", create)
   router.with(large_body, group => group.write("POST /jobs/:job/keys", add_keys))
   router.write("POST /jobs/:job/start", start_job)
+  router.write("POST /jobs/:job/settings", change_settings)
 }
 
 data NewJob is Json {
@@ -23,6 +25,7 @@ data NewJob is Json {
   stretch_size: PageSize = 1_000,
   lease_seconds: Seconds = 60,
   slow_seconds: Seconds = 10,
+  max_streak: MaxStreak = 50,
 }
 
 fn create(operator: Operator, request: Request, new: NewJob) -> Response {
@@ -35,6 +38,7 @@ fn create(operator: Operator, request: Request, new: NewJob) -> Response {
       stretch_size: new.stretch_size,
       lease_seconds: new.lease_seconds,
       slow_seconds: new.slow_seconds,
+      max_streak: new.max_streak,
     }
 
     state.jobs.insert(new.name, job)
@@ -75,6 +79,18 @@ fn add_keys(operator: Operator, request: Request, job: Str, new: NewKeys) -> Res
 fn start_job(operator: Operator, request: Request, job: Str) -> Response {
   database.write(request, operator, (state, _) => {
     if not state.jobs.update(job, row => { row.is_started = true }) { fail error.not_found() }
+    http.empty(204)
+  })
+}
+
+data Settings is Json { max_streak: MaxStreak }
+
+fn change_settings(operator: Operator, request: Request, job: Str, new: Settings) -> Response {
+  database.write(request, operator, (state, _) => {
+    if not state.jobs.update(job, row => { row.max_streak = new.max_streak }) {
+      fail error.not_found()
+    }
+
     http.empty(204)
   })
 }

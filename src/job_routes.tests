@@ -1,6 +1,6 @@
 import tasks
 import server/scenarios { anonymous, kill, power_loss, start }
-import ./scenes { ask, client, operator, with_server }
+import ./scenes { ask, client, operator, set_max_streak, with_server }
 
 with scenarios
 
@@ -21,20 +21,39 @@ test "a job's name and settings are checked" {
     `{"name":"a","stretch_size":5001}`,
     `{"name":"a","lease_seconds":0}`,
     `{"name":"a","slow_seconds":0}`,
+    `{"name":"a","max_streak":-1}`,
+    `{"name":"a","max_streak":1000001}`,
   )
   with_server(() => { expect operator().post("/jobs", body).status() == 400 })
 }
 
 fn settings_of(job: Str) -> List<Int> {
   shown = operator().get("/jobs/{job}")
-  ["stretch_size", "lease_seconds", "slow_seconds"].map(name => shown.int_at(name))
+  ["stretch_size", "lease_seconds", "slow_seconds", "max_streak"].map(name => shown.int_at(name))
 }
 
 test "a job has the settings that it was given, or else the defaults" {
   with_server(() => {
     _ = operator().post("/jobs", `{"name":"a"}`)
-    _ = operator().post("/jobs", `{"name":"b","stretch_size":3,"lease_seconds":4,"slow_seconds":5}`)
-    expect settings_of("a") == [1_000, 60, 10] and settings_of("b") == [3, 4, 5]
+    given = `{"name":"b","stretch_size":3,"lease_seconds":4,"slow_seconds":5,"max_streak":6}`
+    _ = operator().post("/jobs", given)
+    expect settings_of("a") == [1_000, 60, 10, 50] and settings_of("b") == [3, 4, 5, 6]
+  })
+}
+
+test "max_streak can be changed within its range, and no other setting can" {
+  with_server(() => {
+    expect set_max_streak(1).status() == 404
+    _ = operator().post("/jobs", `{"name":"j"}`)
+    for streak in [0, 1_000_000] { expect set_max_streak(streak).status() == 204 }
+    for streak in [-1, 1_000_001] { expect set_max_streak(streak).status() == 400 }
+    for body in [`{}`, `{"max_streak":1,"lease_seconds":1}`] {
+      expect operator().post("/jobs/j/settings", body).status() == 400
+    }
+
+    kill()
+    start([])
+    expect settings_of("j") == [1_000, 60, 10, 1_000_000]
   })
 }
 

@@ -2,7 +2,9 @@
 // nothing of stretches.
 import json
 import server/scenarios { Reply, kill, start, wait }
-import ./scenes { Held, ask, client, counts, operator, order, span, start_job, with_server }
+import ./scenes {
+  Held, ask, client, counts, operator, order, set_max_streak, span, start_job, with_server,
+}
 
 const record_count = 7
 const stretch_size = 4
@@ -26,6 +28,7 @@ type Step =
   | rerun(Index)
   | suspend(Name)
   | resume(Name)
+  | set_max_streak(Few)
 
 // `silent_on` has the worker of each claim of this record alone that has lapsed.
 data Record {
@@ -42,6 +45,7 @@ data Model {
   records: List<Record> = List.filled(record_count, Record {}),
   holds: List<Hold> = [],
   workers: Map<Text, Worker> = Map(),  // those that have had a claim
+  max_streak: Int = 50,
   seconds: Int = 0,
 }
 
@@ -138,7 +142,10 @@ fn Model.fail_batch(edit self, index: Int, done: Int, size: Int) {
   @settle(index, done_to, done_to)
   edit worker = @workers[hold.held.worker]
   worker.failures += 1
-  if not @records[done_to..done_to + size].any(record => record.was_rerun) { worker.streak += 1 }
+  if not @records[done_to..done_to + size].any(record => record.was_rerun) {
+    worker.streak += 1
+    if @max_streak != 0 and worker.streak >= @max_streak { worker.is_suspended = true }
+  }
 
   if size == 1 and not worker.is_suspended {
     trusted = @records[done_to].failed_on.filter(name => not @is_suspended(name))
@@ -168,6 +175,11 @@ fn Model.resume(edit self, name: Str) {
   }
 }
 
+fn Model.set_max_streak(edit self, streak: Int) {
+  expect set_max_streak(streak).status() == 204
+  @max_streak = streak
+}
+
 fn Model.take_step(edit self, step: Step) {
   latest = @holds.size - 1
   match step {
@@ -185,6 +197,7 @@ fn Model.take_step(edit self, step: Step) {
     :rerun(position) => @rerun(position)
     :suspend(worker) => @suspend(worker.name)
     :resume(worker) => @resume(worker.name)
+    :set_max_streak(streak) => @set_max_streak(streak)
   }
 }
 
@@ -261,6 +274,7 @@ fn Model.compare_workers(self) {
 // record.
 fn Model.run_to_end(edit self, bad: [Index]) {
   @pause(lease_seconds)
+  @set_max_streak(0)
   for worker in ["ann", "bo"] { @resume(worker) }
   for _ in 0..3 * record_count {
     for worker in ["ann", "bo"] {

@@ -23,6 +23,7 @@ data JobView is Json {
   stretch_size: Int,
   lease_seconds: Int,
   slow_seconds: Int,
+  max_streak: Int,
   is_started: Bool,
   is_finished: Bool,
   records: Int,
@@ -40,6 +41,7 @@ fn JobView.of(state: State, name: Str, job: Job) -> JobView {
     stretch_size: job.stretch_size,
     lease_seconds: job.lease_seconds,
     slow_seconds: job.slow_seconds,
+    max_streak: job.max_streak,
     is_started: job.is_started,
     is_finished: state.is_finished(name),
     records: state.ledger.size(name),

@@ -2,6 +2,9 @@
 // Only this module can edit them.
 import server/store
 
+// The streak at which a worker is suspended, or 0 for never.
+pub type MaxStreak = Int where 0 <= it <= 1_000_000
+
 pub data Standing {
   is_suspended: Bool = false,
   done: Size = 0,      // records that it has reported done
@@ -53,10 +56,20 @@ pub fn Roster.count_done(edit self, job: Str, worker: Str, records: Size) {
 }
 
 // If the record `was_rerun`, the operator's fix may be what's wrong, so the streak doesn't grow.
-pub fn Roster.count_failure(edit self, job: Str, worker: Str, was_rerun: Bool) {
+pub fn Roster.count_failure(
+  edit self,
+  job: Str,
+  worker: Str,
+  was_rerun: Bool,
+  max_streak: MaxStreak,
+) {
   var standing = @standing(job, worker)
   standing.failures += 1
-  if not was_rerun { standing.streak += 1 }
+  if not was_rerun {
+    standing.streak += 1
+    if max_streak > 0 and standing.streak >= max_streak { standing.is_suspended = true }
+  }
+
   @standings.put((job, worker), standing)
 }
 

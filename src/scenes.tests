@@ -23,10 +23,12 @@ pub fn submit(
   stretch_size: Int = 100,
   lease_seconds: Int? = none,
   slow_seconds: Int? = none,
+  max_streak: Int? = none,
 ) {
   var job = json.object().put("name", "j").put("stretch_size", stretch_size)
   if lease_seconds is some(seconds) { job = job.put("lease_seconds", seconds) }
   if slow_seconds is some(seconds) { job = job.put("slow_seconds", seconds) }
+  if max_streak is some(streak) { job = job.put("max_streak", streak) }
   expect operator().post("/jobs", job.finish()).status() == 201
   page = json.object().put("from", 0).put("keys", List.filled_by(records, i => "k{i}")).finish()
   expect operator().post("/jobs/j/keys", page).status() == 200
@@ -69,9 +71,14 @@ pub fn start_job(
   stretch_size: Int = 100,
   lease_seconds: Int? = none,
   slow_seconds: Int? = none,
+  max_streak: Int? = none,
 ) {
-  submit(records, stretch_size, lease_seconds, slow_seconds)
+  submit(records, stretch_size, lease_seconds, slow_seconds, max_streak)
   expect operator().post("/jobs/j/start", "").status() == 204
+}
+
+pub fn set_max_streak(streak: Int) -> Reply {
+  operator().post("/jobs/j/settings", json.object().put("max_streak", streak).finish())
 }
 
 pub fn ask(worker: Str) -> Reply { client(worker).post("/jobs/j/claims", "") }

@@ -5,7 +5,7 @@ import ./ledger { Ledger }
 import ./promises
 import ./record_keys { RecordKeys }
 import ./rerun_orders { RerunOrder }
-import ./roster { Roster }
+import ./roster { MaxStreak, Roster }
 import ./stretch { Stretch }
 import ./worker_reports { Report }
 
@@ -23,10 +23,11 @@ pub type PageSize = Int where 1 <= it <= max_page_size
 pub type Seconds = Int where 1 <= it <= 86_400
 
 pub data Job {
-  stretch_size: PageSize,    // the most records in one claim
-  lease_seconds: Seconds,    // how long a claim lasts after its worker's latest report
-  slow_seconds: Seconds,     // how long a claim lasts before it can count as slow
-  is_started: Bool = false,  // Keys are added before the start, and claimed after it.
+  stretch_size: PageSize,     // the most records in one claim
+  lease_seconds: Seconds,     // how long a claim lasts after its worker's latest report
+  slow_seconds: Seconds,      // how long a claim lasts before it can count as slow
+  is_started: Bool = false,   // Keys are added before the start, and claimed after it.
+  max_streak: MaxStreak = 0,  // This default is for jobs that are older than the setting.
 }
 
 // Returns when a lease ends if it's given or renewed now.

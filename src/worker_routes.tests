@@ -2,8 +2,8 @@ import tasks
 import server/scenarios { kill, start, wait }
 import ./main
 import ./scenes {
-  Held, ask, client, counts, hold, operator, order, record, span, standing, start_job, token,
-  with_server,
+  Held, ask, client, counts, hold, operator, order, record, set_max_streak, span, standing,
+  start_job, token, with_server,
 }
 
 with scenarios
@@ -40,7 +40,7 @@ test "each kind of report counts the records that it newly finishes, and the cou
 
 test "a streak ends only when a record is finished, and a retried failure counts once" {
   with_server(() => {
-    start_job(8)
+    start_job(8, max_streak: 3)
     for end in [8, 4] { _ = hold("ann", "0..{end}").fail_batch(0, end) }
     ann = hold("ann", "0..2")
     expect ann.progress(0).status() == 200
@@ -89,7 +89,7 @@ test "a record counts toward both of its workers' set_aside, just while it's set
 
 test "a failure of a record that has ever been rerun doesn't add to a streak" {
   with_server(() => {
-    start_job(1)
+    start_job(1, max_streak: 2)
     for round in 1..=3 {
       _ = hold("ann", "0..1").fail_batch(0, 1)
 
@@ -253,5 +253,79 @@ test "what counts is who is suspended when the second failure is reported" {
     for name in suspended.words() { _ = order("suspend", name) }
     expect bo.fail_batch(0, 1).status() == 204
     expect record(0) == outcome
+  })
+}
+
+test "a worker is suspended in one job when its streak there reaches max_streak" {
+  with_server(() => {
+    start_job(8, max_streak: 3)
+    for end in [8, 4, 2] { _ = hold("ann", "0..{end}").fail_batch(0, end) }
+    for _ in 0..2 {
+      expect span(ask("ann")) == "wait"
+      expect counts() == "8 waiting, 0 claimed, 0 done, 0 set aside"
+      expect operator().get("/jobs/j").int_at("suspended") == 1
+      expect operator().get("/jobs/j/workers").json_at("workers")
+        == `[{"name":"ann","is_suspended":true,"done":0,"failures":3,"streak":3,"set_aside":0}]`
+      kill()
+      start([])
+    }
+
+    _ = operator().post("/jobs", `{"name":"k"}`)
+    _ = operator().post("/jobs/k/keys", `{"from":0,"keys":["a"]}`)
+    _ = operator().post("/jobs/k/start", "")
+    expect span(client("ann").post("/jobs/k/claims", "")) == "0..1"
+    expect operator().get("/jobs/k").int_at("suspended") == 0
+
+    for (from, to) in [(0, 1), (1, 2), (2, 4), (4, 8)] {
+      _ = hold("bo", "{from}..{to}").progress(to)
+    }
+
+    expect standing("bo") == "8 done, 0 failed, streak 0, 0 set aside"
+    expect span(ask("ann")) == "finished"
+  })
+}
+
+test "changing max_streak suspends and resumes nobody" {
+  with_server(() => {
+    start_job(16)
+    expect operator().get("/jobs/j").int_at("max_streak") == 50
+    for end in [16, 8, 4] { _ = hold("ann", "0..{end}").fail_batch(0, end) }
+    expect set_max_streak(2).status() == 204
+    expect standing("ann") == "0 done, 3 failed, streak 3, 0 set aside"
+    _ = hold("ann", "0..2").fail_batch(0, 2)
+    expect standing("ann") == "0 done, 4 failed, streak 4, 0 set aside, suspended"
+    expect set_max_streak(0).status() == 204
+    expect standing("ann") == "0 done, 4 failed, streak 4, 0 set aside, suspended"
+  })
+}
+
+test "a failure of a rerun record doesn't suspend a worker that's already past max_streak" {
+  with_server(() => {
+    start_job(1)
+    for name in ["ann", "bo"] { _ = hold(name, "0..1").fail_batch(0, 1) }
+    _ = operator().post("/jobs/j/rerun", `{"keys":["k0"]}`)
+    _ = set_max_streak(1)
+    for name in ["ann", "bo"] { _ = hold(name, "0..1").fail_batch(0, 1) }
+    expect record(0) == "set_aside ann bo"
+    expect operator().get("/jobs/j").int_at("suspended") == 0
+  })
+}
+
+test "with a max_streak of 1, a report that finishes records and then fails suspends" {
+  with_server(() => {
+    start_job(2, max_streak: 1)
+    _ = hold("ann", "0..2").fail_batch(1, 2)
+    expect standing("ann") == "1 done, 1 failed, streak 1, 0 set aside, suspended"
+    expect record(1) == "waiting"
+  })
+}
+
+test "of a worker's failures that arrive at once, only those before its suspension are held" {
+  with_server(() => {
+    start_job(3, stretch_size: 1, max_streak: 2)
+    claims = List.filled_by(3, i => hold("ann", "{i}..{i + 1}"))
+    _ = simulate(only: [], () => tasks.map_index(3, i => claims[i].fail_batch(i, i + 1)))
+    expect List.filled_by(3, i => record(i)).sorted() == ["waiting", "waiting", "waiting ann"]
+    expect standing("ann") == "0 done, 3 failed, streak 3, 0 set aside, suspended"
   })
 }

@@ -29,7 +29,7 @@ def convert_everything(_):
 
 server = start_server(STET_MEMORY=MEMORY)
 try:
-    submit("big", RECORDS, stretch_size=1)
+    submit("big", RECORDS, stretch_size=1, max_streak=0)
     for work in [fail_everything, convert_everything]:
         with ThreadPoolExecutor(THREADS) as pool:
             list(pool.map(work, range(THREADS)))

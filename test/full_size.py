@@ -70,7 +70,7 @@ def send_largest_requests():
     """JSON takes six bytes for each of these control characters."""
     operator, ann, bo = Client("olga"), Client("ann"), Client("bo")
     keys = [f"{position:04}".ljust(256, "\1") for position in range(PAGE)]
-    operator.post("/jobs", {"name": "wide", "stretch_size": PAGE})
+    operator.post("/jobs", {"name": "wide", "stretch_size": PAGE, "max_streak": 0})
     operator.post("/jobs/wide/keys", {"from": 0, "keys": keys})
     operator.post("/jobs/wide/start")
 
