@@ -60,6 +60,7 @@ takes `limit` (100, up to 5,000) and `cursor`, which is the `next` of the page b
 | `POST /jobs/:job/rerun` | Puts up to 5,000 set-aside `keys` back to waiting |
 | `GET /jobs/:job/workers` | Lists by `name` the `workers` that have had a claim or an accepted report |
 | `POST /jobs/:job/workers/:name/suspend`, `…/resume` | Stops a listed worker from getting claims in this job, or lets it go on |
+| `POST /jobs/:job/workers/:name/rerun` | Puts back the first 5,000 records that are set aside with one of that name's failures. Says how many it put back (`rerun`), and how many are `left` |
 | `GET /jobs/:job/stuck` | Lists the stuck `records` by position, each with its `key`, `position`, `lapses` and `last_worker` |
 | `GET /jobs/:job/record?key=…` | Shows one record's state |
 | `GET /jobs/:job/stretches/:state` | Lists what's `waiting`, `claimed`, `done` or `set_aside`, as when a job seems stalled |

@@ -3,7 +3,10 @@ import tasks
 import server/access_test { Customer }
 import server/request_search
 import server/scenarios { Reply }
-import ./scenes { ask, client, counts, hold, operator, span, standing, start_job, with_server }
+import ./scenes {
+  ask, client, counts, hold, operator, order, set_max_streak, span, standing, start_job,
+  with_server,
+}
 
 with scenarios
 
@@ -71,6 +74,17 @@ test "whatever fails, one worker's retried failure doesn't set a record aside" {
   })
 }
 
+test "whatever fails, a worker's retried rerun says what it put back" {
+  with_server(() => {
+    start_patient_job()
+    _ = hold("ann", "0..4").fail_batch(3, 4)
+    _ = hold("bo", "3..4").fail_batch(3, 4)
+    _ = simulate(() => post_once("olga", "/jobs/j/workers/bo/rerun", ""))
+    expect post_once("olga", "/jobs/j/workers/bo/rerun", "").body == `{"rerun":1,"left":0}`
+    expect counts() == "1 waiting, 0 claimed, 3 done, 0 set aside"
+  })
+}
+
 // Passes through every route, so that the search has working requests to vary. Everyone shares the
 // one job, so only the first call sets it up.
 fn set_up(_name: Str) -> Customer {
@@ -82,7 +96,13 @@ fn set_up(_name: Str) -> Customer {
     _ = ann.fail_batch(1, 2)
     _ = hold("bo", "1..2").fail_batch(1, 2)
     _ = operator().post("/jobs/j/rerun", `{"keys":["k1"]}`)
-    _ = hold("ann", "1..2")
+    _ = order("suspend", "bo")
+    _ = order("resume", "bo")
+    _ = set_max_streak(3)
+    for worker in ["ann", "bo"] { _ = hold(worker, "1..2").fail_batch(1, 2) }
+    _ = order("rerun", "ann")
+    for worker in ["ann", "bo"] { _ = hold(worker, "1..2").fail_batch(1, 2) }
+    _ = hold("ann", "2..4")
   }
 
   Customer { people: [operator(), client("ann"), client("bo")] }

@@ -119,6 +119,15 @@ pub fn Ledger.count_set_aside_by(self, job: Str, worker: Str) -> Int {
   @stretches.count_by(it => it.set_aside_by, (job, worker))
 }
 
+// Returns the first positions of those records.
+pub fn Ledger.set_aside_by(self, job: Str, worker: Str, limit: Int) -> List<Int> {
+  @stretches
+    .all_with_key(it => it.set_aside_by, (job, worker))
+    .limit(limit)
+    .keys()
+    .map(key => key.1)
+}
+
 pub fn Ledger.count_claims(self, job: Str, worker: Str) -> Int {
   @stretches.count_by(it => it.worker, (worker, job))
 }

@@ -33,6 +33,14 @@ claim before rerun_orders.orders_in(_, job, rerun) inside http.run_route {
     and any http.has_read<Rerun>(_, _, sent) returned _ { sent == rerun }
 }
 
+// The same goes for a worker's name. Other routes are sent one too, but can't make an order of it.
+claim before rerun_orders.order_for_worker(_, job, worker) inside http.run_route {
+  any http.has_read<Text>(_, _, sent) returned _ { sent == job }
+    and any http.has_read<http.WithSlashes>(_, _, sent) returned _ { sent.text == worker }
+}
+
+claim never uses rerun_orders.order_for_worker except [set_aside_routes.rerun_worker]
+
 fn add_routes(edit router: http.Router<Text>) {
   job_routes.add_routes(edit router)
   claim_routes.add_routes(edit router)

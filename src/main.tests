@@ -26,6 +26,7 @@ type Step =
   | pause
   | crash
   | rerun(Index)
+  | rerun_worker(Name)
   | suspend(Name)
   | resume(Name)
   | set_max_streak(Few)
@@ -162,6 +163,14 @@ fn Model.rerun(edit self, position: Int) {
   if status == 204 { @records[position] = Record { was_rerun: true } }
 }
 
+fn Model.rerun_worker(edit self, name: Str) {
+  spoiled = @records.count(record => record.is_set_aside_by(name))
+  expect order("rerun", name).body == json.object().put("rerun", spoiled).put("left", 0).finish()
+  for edit record in @records {
+    if record.is_set_aside_by(name) { record = Record { was_rerun: true } }
+  }
+}
+
 fn Model.suspend(edit self, name: Str) {
   expect order("suspend", name).status() == if @workers.has(name) { 204 } else { 404 }
   if edit @workers.get(name) is some(worker) { worker.is_suspended = true }
@@ -195,6 +204,7 @@ fn Model.take_step(edit self, step: Step) {
       start([])
     }
     :rerun(position) => @rerun(position)
+    :rerun_worker(worker) => @rerun_worker(worker.name)
     :suspend(worker) => @suspend(worker.name)
     :resume(worker) => @resume(worker.name)
     :set_max_streak(streak) => @set_max_streak(streak)

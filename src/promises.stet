@@ -113,9 +113,15 @@ pub spec fn remembers_failure(whole: Stretch, piece: Stretch) -> Bool {
     or (whole.status is :set_aside(_) and piece.status is :waiting)
 }
 
-// Whether an operator has ordered a rerun of the record that has this key.
-pub spec fn names_record(order: RerunOrder?, job: Str, key: RecordKey?) -> Bool {
-  order is some(given) and given.job == job and key == given.key
+// Whether an operator has ordered a rerun of this record, by its key or by a worker that it failed
+// on.
+pub spec fn names_record(order: RerunOrder?, job: Str, whole: Stretch, key: RecordKey?) -> Bool {
+  given = order else return false
+  given.job == job and match given.wanted {
+    :with_key(wanted) => key == wanted
+    :failed_on(worker) => whole.first_failure?.worker == worker
+      or (whole.status is :set_aside(second) and second.worker == worker)
+  }
 }
 
 // A record that's set aside stays just as it is, until an operator's rerun puts it back to wait.

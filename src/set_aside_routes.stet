@@ -1,7 +1,7 @@
-// The operator's list of records to fix, and the way to rerun them.
+// The operator's list of records to fix, and the ways to rerun them.
 import error
 import json { Json }
-import server/http { Request, Response }
+import server/http { Request, Response, WithSlashes }
 import server/saved_state { Tx }
 import server/verbs { Verbs }
 import ./access { Operator }
@@ -9,12 +9,15 @@ import ./job_routes { large_body }
 import ./record_keys { RecordKey }
 import ./report_routes { Paging }
 import ./rerun_orders { Rerun, RerunOrder }
-import ./state { database, State }
+import ./state { database, max_page_size, State }
 import ./stretch { Failure }
 
 pub fn add_routes(edit router: http.Router<Text>) {
   router.read("GET /jobs/:job/set-aside", list)
   router.with(large_body, group => group.write("POST /jobs/:job/rerun", rerun))
+  router.with(http.Options { cpu: large_body.cpu }, group => {
+    group.write("POST /jobs/:job/workers/:name*/rerun", rerun_worker)
+  })
 }
 
 data BadRecord is Json { key: RecordKey, position: Int, failures: List<Failure> }
@@ -51,7 +54,8 @@ fn rerun(operator: Operator, request: Request, job: Str, fixed: Rerun) -> Respon
 fn put_back(edit state: State, tx: Tx, order: RerunOrder, index: Int) {
   claim state.has_same_records(old state)
 
-  position = state.keys.position_of(order.job, order.key)
+  :with_key(key) = order.wanted else panic("the order is for a key")
+  position = state.keys.position_of(order.job, key)
     else fail error.conflict("The job doesn't have keys[{index}].", code: "unknown_key")
   stretch = state.ledger.stretch_at(order.job, position)
   if stretch.status is not :set_aside(_) {
@@ -59,6 +63,34 @@ fn put_back(edit state: State, tx: Tx, order: RerunOrder, index: Int) {
   }
 
   // A proof can't see into the index of keys.
-  if state.keys.at(order.job, stretch.start) != order.key { panic("a key finds its own record") }
+  if state.keys.at(order.job, stretch.start) != key { panic("a key finds its own record") }
+  state.replace(order.job, stretch, [stretch.rerun()], tx, order: order)
+}
+
+data PutBack is Json { rerun: Int, left: Int }
+
+fn rerun_worker(operator: Operator, request: Request, job: Str, name: WithSlashes) -> Response {
+  order = rerun_orders.order_for_worker(operator, job, name.text)
+  database.write(request, operator, (state, tx) => {
+    if not state.jobs.has(job) { fail error.not_found() }
+
+    positions = state.ledger.set_aside_by(job, name.text, max_page_size)
+    for position in positions { put_back_spoiled(edit state, tx, order, position) }
+    left = state.ledger.count_set_aside_by(job, name.text)
+    http.json_of(200, PutBack { rerun: positions.size, left })
+  })
+}
+
+fn put_back_spoiled(edit state: State, tx: Tx, order: RerunOrder, position: Int) {
+  claim state.has_same_records(old state)
+
+  :failed_on(worker) = order.wanted else panic("the order is for a worker")
+  stretch = state.ledger.stretch_at(order.job, position)
+
+  // A proof can't see into the index of workers.
+  if not stretch.failures().any(failure => failure.worker == worker) {
+    panic("a worker finds just the records that failed on it")
+  }
+
   state.replace(order.job, stretch, [stretch.rerun()], tx, order: order)
 }

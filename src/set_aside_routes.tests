@@ -1,5 +1,8 @@
+import tasks
 import server/scenarios { Reply }
-import ./scenes { ask, client, counts, hold, operator, span, start_job, with_server }
+import ./scenes {
+  ask, client, counts, hold, operator, order, record, span, standing, start_job, with_server,
+}
 
 with scenarios
 
@@ -67,5 +70,50 @@ test "starting a job again leaves its records set aside" {
     expect operator().get("/jobs/j/set-aside").json_at("records.0.failures")
       == `[{"worker":"ann","reason":"crash on ann"},{"worker":"bo","reason":"crash on bo"}]`
     expect span(ask("cy")) == "finished"
+  })
+}
+
+test "a worker's rerun puts back what's set aside with its failures, and resumes nobody" {
+  with_server(() => {
+    expect order("rerun", "bo").status() == 404
+    start_job(2, stretch_size: 1, max_streak: 2)
+    for worker in ["ann", "bo"] { _ = hold(worker, "0..1").fail_batch(0, 1) }
+    for worker in ["cy", "bo"] { _ = hold(worker, "1..2").fail_batch(1, 2) }
+    expect record(0) == "set_aside ann bo" and record(1) == "waiting cy"
+    expect standing("ann") == "0 done, 1 failed, streak 1, 1 set aside"
+    expect standing("bo") == "0 done, 2 failed, streak 2, 1 set aside, suspended"
+    expect standing("cy") == "0 done, 1 failed, streak 1, 0 set aside"
+
+    expect order("rerun", "bo").body == `{"rerun":1,"left":0}`
+    expect record(0) == "waiting" and record(1) == "waiting cy"
+    expect standing("bo") == "0 done, 2 failed, streak 2, 0 set aside, suspended"
+    for name in ["ann", "cy"] {
+      expect standing(name) == "0 done, 1 failed, streak 1, 0 set aside"
+    }
+  })
+}
+
+test "a rerun for any other name, or in another job, puts nothing back" {
+  with_server(() => {
+    finish_with_two_bad_records()
+    for name in ["cy", "zed", "an", "Ann", "ann%2F", "z".repeat(4_000)] {
+      expect order("rerun", name).body == `{"rerun":0,"left":0}`
+    }
+
+    expect order("rerun", "ann%00").text_at("error") == "odd_path"  // as on every route
+    _ = operator().post("/jobs", `{"name":"k"}`)
+    expect operator().post("/jobs/k/workers/ann/rerun", "").body == `{"rerun":0,"left":0}`
+    expect counts() == "0 waiting, 0 claimed, 1 done, 2 set aside"
+  })
+}
+
+test "reruns that arrive at once put each record back once" {
+  with_server(() => {
+    finish_with_two_bad_records()
+    names = ["ann", "bo", "ann"]
+    reruns =
+      simulate(only: [], () => tasks.map_index(3, i => order("rerun", names[i]).int_at("rerun")))
+    expect reruns.sorted() == [0, 0, 2]
+    expect counts() == "2 waiting, 0 claimed, 1 done, 0 set aside"
   })
 }

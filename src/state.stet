@@ -74,7 +74,7 @@ pub fn State.replace(
   proved require every piece in pieces { promises.remembers_failure(whole, piece) }
   proved require every piece in pieces { promises.counts_lone_lapses(whole, piece, news) }
 
-  spec is_rerun = promises.names_record(order, job, (old @keys).key_at(job, whole.start))
+  spec is_rerun = promises.names_record(order, job, whole, (old @keys).key_at(job, whole.start))
   proved require every piece in pieces { promises.stays_set_aside(whole, piece, is_rerun) }
 
   spec seconds = (old @jobs).row(job)?.lease_seconds
