@@ -51,6 +51,9 @@
   before its failure is counted.
 - A suspended worker's earlier failure stays on a waiting record until another takes its place, so it
   counts again if the worker is resumed first.
+- In data that's older than the list of workers, those are listed that hold a claim, have a failure on
+  a record, or were the last to go silent on one alone. Any other is listed at its next claim. A
+  record that was rerun before then counts as never rerun.
 - A suspended worker gets `wait` even if it holds 100 claims, and others may still ask it to split.
 - A rerun forgets a record's failures, and reopens a finished job. Workers have to ask again.
 - An idempotency key is kept on disk for a day, and a caller may send any number of them.

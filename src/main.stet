@@ -67,6 +67,7 @@ fn main() {
   // Check the settings first, since opening the data may upgrade it, and that can't be undone.
   http_config.validate(host)
   with saved_state.Store = saved_state_disk.open(database, store_options) {
+    state.enroll_old_workers()
     cores.each(config.core_count(port), _ => {
       http.serve(
         host,

@@ -1,4 +1,5 @@
 // The stored data. Each change is synced to disk before its response is sent.
+import server/rules
 import server/saved_state { Tx }
 import server/store
 import ./ledger { Ledger }
@@ -38,6 +39,7 @@ pub type State {
   pub keys: RecordKeys = RecordKeys(),
   pub ledger: Ledger = Ledger(),
   pub roster: Roster = Roster(),
+  has_enrolled_old_workers: Bool = false,
 }
 
 pub State is store.Tables
@@ -90,11 +92,23 @@ pub fn State.replace(
 
 pub const database = saved_state.Database<State>.new()
 
+// Data that's older than the roster names workers only in its stretches, so the first start lists
+// those. A change can't take long enough to read them all.
+pub fn enroll_old_workers() {
+  if database.state().has_enrolled_old_workers { return }
+
+  named = store.read_state(database.state(), state => state.ledger.workers_by_job())
+  database.change(rules.no_caller(), (state, _) => {
+    for (job, worker) in named { state.roster.enroll(job, worker) }
+    state.has_enrolled_old_workers = true
+  })
+}
+
 pub State is saved_state.Stored {
   // This runs after every change, whichever route made it.
   fn rules(before: State, after: State, edit tx: Tx) {
     // A new field won't compile until it's listed here.
-    State { jobs, keys, ledger, roster: _ } = after
+    State { jobs, keys, ledger, roster: _, has_enrolled_old_workers: _ } = after
 
     kept_keys = tx.keeps_rule("a submitted key never changes", keys.extends(before.keys))
     proved require kept_keys

@@ -83,6 +83,14 @@ pub fn Stretch.failures(self) -> List<Failure> {
   if @status is :set_aside(second) { [first, second] } else { [first] }
 }
 
+// Returns who holds it, who it has failed on, and who last went silent on it alone.
+pub fn Stretch.workers(self) -> List<Text> {
+  var names = @failures().map(failure => copy failure.worker)
+  if @status is :claimed(lease) { names.push(lease.worker) }
+  if @lone_lapses is some(lapsed) { names.push(lapsed.last_worker) }
+  names
+}
+
 // Whether it's one record that keeps taking its workers down before they can report.
 pub fn Stretch.is_stuck(self) -> Bool {
   @status is :waiting | :claimed(_) and @lone_lapses is some(lapsed) and lapsed.count >= 2
