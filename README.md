@@ -126,8 +126,14 @@ for its tables, and the library's for who is calling and what the request says.
 - A failure is held against a record only when the worker that holds it reports a failed batch of
   just that record. It's set aside only on such a report, when a different worker's is already held
   against it.
-- Who a record has failed on isn't forgotten, until it has been set aside and is put back to wait.
-- A set-aside record stays just as it is, until an operator's rerun names its job and its key.
+- Who a record has failed on isn't forgotten, until it has been set aside and is put back to wait,
+  or that worker is suspended and a new failure takes its place.
+- A set-aside record stays just as it is, until an operator's rerun names its job, and its key or a
+  worker that it failed on.
+- No record becomes set aside if the worker of either failure is suspended, and no new failure of a
+  suspended worker's is held against a record.
+- A suspended worker gets no new claim in that job, and only an operator's request ends a suspension.
+- A record is marked as rerun just when it's put back, and stays marked.
 - A record's count of `lapses` goes up by one, and names the worker, just when a claim of it alone
   lapses. Only a rerun clears it. That two make it stuck, and listing it, are only tested.
 - A job has one key for each record, and no others. A key never changes its text or its position.
@@ -136,6 +142,8 @@ These are proved of today's functions. Turning their answers into JSON is only t
 - A new claim's reply has the `id`, `start`, `end` and `lease_seconds` of the claim that was saved,
   and its `keys` are exactly those from `start` to `end`, in order. If a report's reply says that
   records are left, they're just those that the worker still holds, and its lease has been renewed.
+- A failure that suspends its worker sets no record aside.
+- Only the resume route ends a suspension, and just for the job and the worker that it was sent.
 - Any keys that a page adds are the ones that it sent, in order, starting at `from`.
 - Adding keys never puts one in a job twice, provided that the store's index finds every key. That
   proviso is only tested, since a proof can't see into an index on disk. The store also checks for
@@ -149,15 +157,17 @@ These are proved of today's functions. Turning their answers into JSON is only t
 These are proved of the functions in src/stretch.stet. That a route calls them with just what the
 worker sent is only tested, beyond what the first list says.
 - A split releases exactly the records from the confirmed point on.
-- A failed batch of one record counts against it. A larger batch comes back in pieces of at most
-  half its size, rounded up. Silence counts as no failure.
+- A failed batch of one record counts against it, unless its worker is suspended. A larger batch
+  comes back in pieces of at most half its size, rounded up. Silence counts as no failure.
 - A report is accepted exactly when its positions are in order and inside what's left of the claim.
 
 The rest is only tested: the rest of sign-in, which role may call each route, that valid requests
 are accepted, the lists, the choice of what to hand out or split, that a lapsed claim is taken back,
-that a rerun puts back every record that it names, that a claim can be retried, that a job finishes,
-and surviving crashes. The tests compare the server with a model of each record, simulate races,
-crashes and disk faults, and run the built server through a large job, the largest requests and a
-broken worker (the scripts in test/). The server can't check that a worker keeps the rules above,
-and the proofs about leases go by the server's clock. That a claim's id finds that claim and no
-other is checked on every report, and that a key finds its record on every rerun.
+that a rerun puts back every record that it should, a worker's counts, when its streak suspends it,
+that a claim can be retried, that a job finishes, and surviving crashes. The tests compare the server
+with a model of each record and worker, simulate races, crashes and disk faults, and run the built
+server through a large job, the largest requests and a broken worker (the scripts in test/). Opening
+an earlier release's data was only tried by hand. The server can't check that a worker keeps the
+rules above, and the proofs about leases go by the server's clock. That a claim's id finds that claim
+and no other is checked on every report, and that a key or a worker's name finds only its own records
+on every rerun.

@@ -7,5 +7,5 @@ limits src/main.stet
   // `including` lets an operator link a subfolder to another disk, which they name in MORE_DATA.
   may edit ($DATA or data) including $MORE_DATA
   // Each of these would get round the promises that `State.replace` has its callers prove.
-  only src/state may use src/ledger.Ledger.new, src/ledger.Ledger.replace
+  only src/state may use src/ledger.Ledger.new, src/ledger.Ledger.replace, src/roster.Roster.new
   nobody may use saved_state.Tx.skip_proof

@@ -54,7 +54,7 @@ fn ask_for_work(worker: Worker, request: Request, job: Str) -> Response {
 }
 
 fn find_work(edit state: State, edit tx: Tx, name: Str) -> Answer {
-  claim state.has_same_records(old state)
+  claim state.has_same_records(old state), state.roster.keeps_suspensions(old state.roster)
 
   // The worker is told of just the claim that was saved for it, and how long that lasts.
   claim if succeeds and result is :claimed(told) { told.is_saved(state, name, tx.user_id, tx.now) }
@@ -110,7 +110,8 @@ fn end_if_lapsed(edit state: State, edit tx: Tx, name: Str, held: Stretch) -> Bo
 }
 
 fn assign(edit state: State, edit tx: Tx, name: Str, waiting: Stretch) -> Assignment {
-  claim state.has_same_records(old state)
+  proved require not state.roster.has_suspended(name, tx.user_id)
+  claim state.has_same_records(old state), state.roster.keeps_suspensions(old state.roster)
   claim result.is_saved(state, name, tx.user_id, tx.now)
   claim if (old state).is_valid() {
     state.keys.are_from(name, result.start, result.end, result.keys)
@@ -186,7 +187,7 @@ fn report_failure(worker: Worker, request: Request, id: Str, batch: FailedBatch)
 }
 
 fn take_report(edit state: State, tx: Tx, report: Report) -> Remaining {
-  claim state.has_same_records(old state)
+  claim state.has_same_records(old state), state.roster.keeps_suspensions(old state.roster)
 
   // Whatever the worker is told that it has left, it holds on a lease that has just been renewed.
   claim if succeeds and result.done_to < result.end {
@@ -199,6 +200,17 @@ fn take_report(edit state: State, tx: Tx, report: Report) -> Remaining {
         and lease.done_to == result.done_to
         and state.jobs.row(job) is some(settings)
         and lease.expires_at == tx.now + Duration.from_seconds(settings.lease_seconds)
+    }
+  }
+
+  // No record is set aside by a failure that suspends its worker.
+  claim if succeeds {
+    every job: Text, start: Int {
+      if state.ledger.stretch_from(job, start) is some(stretch)
+          and stretch.status is :set_aside(second)
+          and state.roster.has_suspended(job, second.worker) {
+        (old state).ledger.stretch_from(job, start) == stretch
+      }
     }
   }
 

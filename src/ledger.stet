@@ -227,7 +227,7 @@ pub fn Ledger.replace(edit self, job: Str, whole: Stretch, pieces: [Stretch]) {
 }
 
 // Whether this is the ledger `before` with these pieces saved in it, and nothing else changed.
-spec fn Ledger.has_only_put(self, before: Ledger, job: Str, pieces: [Stretch]) -> Bool {
+pub spec fn Ledger.has_only_put(self, before: Ledger, job: Str, pieces: [Stretch]) -> Bool {
   identical(@sizes, before.sizes)
     and every piece in pieces { @stretches.row((job, piece.start)) == piece }
     and every other: Text, start: Int {

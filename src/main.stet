@@ -13,6 +13,7 @@ import ./claim_routes
 import ./job_routes
 import ./report_routes
 import ./rerun_orders { Rerun }
+import ./roster
 import ./set_aside_routes
 import ./state { database }
 import ./worker_reports { FailedBatch, Progress, Report, Split }
@@ -40,6 +41,9 @@ claim before rerun_orders.order_for_worker(_, job, worker) inside http.run_route
 }
 
 claim never uses rerun_orders.order_for_worker except [set_aside_routes.rerun_worker]
+
+// Nothing but an operator's request to resume a worker does so.
+claim never uses roster.Roster.resume except [worker_routes.resume]
 
 fn add_routes(edit router: http.Router<Text>) {
   job_routes.add_routes(edit router)

@@ -2,6 +2,7 @@
 // prove these, so they cover every route.
 import ./record_keys { RecordKey }
 import ./rerun_orders { RerunOrder }
+import ./roster { Roster }
 import ./stretch { Lease, Stretch }
 import ./worker_reports { News, Report }
 
@@ -106,11 +107,42 @@ pub spec fn respects_failures(whole: Stretch, piece: Stretch, news: News?, calle
   whole.first_failure == first or (has_failed_alone(piece, news) and first.worker == caller)
 }
 
-// Who a record has failed on isn't forgotten, until it has been set aside and is put back to wait.
-pub spec fn remembers_failure(whole: Stretch, piece: Stretch) -> Bool {
+// Who a record has failed on isn't forgotten, until it has been set aside and is put back to wait,
+// or that worker is suspended and another's failure takes its place.
+pub spec fn remembers_failure(whole: Stretch, piece: Stretch, roster: Roster, job: Str) -> Bool {
   first = whole.first_failure else return true
   piece.first_failure?.worker == first.worker
     or (whole.status is :set_aside(_) and piece.status is :waiting)
+    or (roster.has_suspended(job, first.worker) and piece.first_failure is not none)
+}
+
+// No new failure of a suspended worker's is held against a record, and none at all sets one aside.
+pub spec fn doubts_suspended(whole: Stretch, piece: Stretch, roster: Roster, job: Str) -> Bool {
+  first = piece.first_failure else return true
+  if piece.status is :set_aside(second) {
+    return not roster.has_suspended(job, first.worker)
+      and not roster.has_suspended(job, second.worker)
+  }
+
+  whole.first_failure == first or not roster.has_suspended(job, first.worker)
+}
+
+// A suspended worker holds a piece only under a claim that it already had.
+pub spec fn gives_suspended_nothing(
+  whole: Stretch,
+  piece: Stretch,
+  roster: Roster,
+  job: Str,
+) -> Bool {
+  :claimed(lease) = piece.status else return true
+  not roster.has_suspended(job, lease.worker)
+    or (whole.status is :claimed(was) and was.id == lease.id and was.worker == lease.worker)
+}
+
+// A record is marked as rerun just when it's put back after being set aside, and stays marked.
+pub spec fn remembers_rerun(whole: Stretch, piece: Stretch) -> Bool {
+  piece.was_rerun
+    == (whole.was_rerun or (whole.status is :set_aside(_) and piece.status is :waiting))
 }
 
 // Whether an operator has ordered a rerun of this record, by its key or by a worker that it failed

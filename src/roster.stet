@@ -44,11 +44,15 @@ pub fn Roster.page(self, job: Str, cursor: Str, limit: Int) -> store.Page<(Text,
 
 // Lists a worker in a job, unless it's there already.
 pub fn Roster.enroll(edit self, job: Str, worker: Str) {
+  claim @keeps_suspensions(old self)
+
   if not @standings.has((job, worker)) { @standings.insert((job, worker), Standing {}) }
 }
 
 // Counts the records that a report finishes, which may be none.
 pub fn Roster.count_done(edit self, job: Str, worker: Str, records: Size) {
+  claim @keeps_suspensions(old self)
+
   var standing = @standing(job, worker)
   standing.done += records
   if records > 0 { standing.streak = 0 }
@@ -63,6 +67,8 @@ pub fn Roster.count_failure(
   was_rerun: Bool,
   max_streak: MaxStreak,
 ) {
+  claim @keeps_suspensions(old self)
+
   var standing = @standing(job, worker)
   standing.failures += 1
   if not was_rerun {
@@ -75,18 +81,39 @@ pub fn Roster.count_failure(
 
 // Returns false if the worker isn't listed in this job.
 pub fn Roster.suspend(edit self, job: Str, worker: Str) -> Bool {
+  claim @keeps_suspensions(old self)
+
   @standings.update((job, worker), standing => { standing.is_suspended = true })
 }
 
 // Returns false if the worker isn't listed in this job.
 pub fn Roster.resume(edit self, job: Str, worker: Str) -> Bool {
+  claim @standings.differs_only_at(old @standings, (job, worker))
+
   @standings.update((job, worker), standing => {
     standing.is_suspended = false
     standing.streak = 0
   })
 }
 
+// Whether every worker that was suspended `before` still is.
+pub fn Roster.resumes_nobody(self, before: Roster) -> Bool {
+  @standings.all_changes(before.standings, (_, was, standing) => {
+    was?.is_suspended != true or standing?.is_suspended == true
+  })
+}
+
 // A worker that isn't listed yet starts from nothing.
 fn Roster.standing(self, job: Str, worker: Str) -> Standing {
   @standings.get((job, worker)) else Standing {}
+}
+
+pub spec fn Roster.has_suspended(self, job: Str, worker: Str) -> Bool {
+  @standings.row((job, worker)) is some(standing) and standing.is_suspended
+}
+
+pub spec fn Roster.keeps_suspensions(self, before: Roster) -> Bool {
+  every job: Text, worker: Text {
+    if before.has_suspended(job, worker) { @has_suspended(job, worker) }
+  }
 }

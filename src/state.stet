@@ -2,6 +2,7 @@
 import server/rules
 import server/saved_state { Tx }
 import server/store
+import ./access
 import ./ledger { Ledger }
 import ./promises
 import ./record_keys { RecordKeys }
@@ -73,7 +74,14 @@ pub fn State.replace(
     promises.respects_failures(whole, piece, news, tx.user_id)
   }
 
-  proved require every piece in pieces { promises.remembers_failure(whole, piece) }
+  spec workers = old @roster
+  proved require every piece in pieces { promises.remembers_failure(whole, piece, workers, job) }
+  proved require every piece in pieces { promises.doubts_suspended(whole, piece, workers, job) }
+  proved require every piece in pieces {
+    promises.gives_suspended_nothing(whole, piece, workers, job)
+  }
+
+  proved require every piece in pieces { promises.remembers_rerun(whole, piece) }
   proved require every piece in pieces { promises.counts_lone_lapses(whole, piece, news) }
 
   spec is_rerun = promises.names_record(order, job, whole, (old @keys).key_at(job, whole.start))
@@ -85,7 +93,9 @@ pub fn State.replace(
   }
 
   claim @has_same_records(old self)
+  claim identical(@roster, old @roster)
   claim every piece in pieces { @ledger.stretch_from(job, piece.start) == piece }
+  claim @ledger.has_only_put(old @ledger, job, pieces)
 
   @ledger.replace(job, whole, pieces)
 }
@@ -108,7 +118,7 @@ pub State is saved_state.Stored {
   // This runs after every change, whichever route made it.
   fn rules(before: State, after: State, edit tx: Tx) {
     // A new field won't compile until it's listed here.
-    State { jobs, keys, ledger, roster: _, has_enrolled_old_workers: _ } = after
+    State { jobs, keys, ledger, roster, has_enrolled_old_workers: _ } = after
 
     kept_keys = tx.keeps_rule("a submitted key never changes", keys.extends(before.keys))
     proved require kept_keys
@@ -125,6 +135,10 @@ pub State is saved_state.Stored {
     kept_leases = tx.keeps_rule("a job's lease_seconds never changes", same_leases)
     proved require kept_leases
 
+    may_resume = tx.role >= access.operator_role or roster.resumes_nobody(before.roster)
+    kept_suspensions = tx.keeps_rule("only an operator ends a suspension", may_resume)
+    proved require kept_suspensions
+
     // Every record is in exactly one stretch.
     proved require if before.ledger.is_whole() { ledger.is_whole() }
 
@@ -135,7 +149,8 @@ pub State is saved_state.Stored {
 // State.rules proves that every change keeps this true.
 pub spec fn State.is_valid(self) -> Bool { @ledger.is_whole() and @has_key_for_each_record() }
 
-// Whether only stretches have changed since `before`, and they still have each record once.
+// Whether only stretches and workers have changed since `before`, and each record is still there
+// once.
 pub spec fn State.has_same_records(self, before: State) -> Bool {
   identical(@jobs, before.jobs)
     and identical(@keys, before.keys)

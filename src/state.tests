@@ -27,6 +27,15 @@ test "a job can be started, but its lease_seconds never changes" {
   expect is_allowed(before, started) and not is_allowed(before, shorter)
 }
 
+test "a change that isn't an operator's can suspend a worker, but can't end a suspension" {
+  var listed = State {}
+  listed.roster.enroll("j", "ann")
+  var suspended = copy listed
+  _ = suspended.roster.suspend("j", "ann")
+  expect is_allowed(listed, suspended)
+  expect not is_allowed(suspended, listed) and not is_allowed(suspended, State {})
+}
+
 test "the workers that older data names are found, each under its own job" {
   var state = State {}
   now = Moment.epoch()

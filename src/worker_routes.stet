@@ -5,6 +5,7 @@ import server/http { Request, Response, WithSlashes }
 import server/verbs { Verbs }
 import ./access { Operator }
 import ./report_routes { Paging }
+import ./roster { Roster }
 import ./state { database }
 
 pub fn add_routes(edit router: http.Router<Text>) {
@@ -54,6 +55,8 @@ fn suspend(operator: Operator, request: Request, job: Str, name: WithSlashes) ->
 }
 
 fn resume(operator: Operator, request: Request, job: Str, name: WithSlashes) -> Response {
+  claim before Roster.resume(_, in_job, worker) { in_job == job and worker == name.text }
+
   database.write(request, operator, (state, _) => {
     if not state.roster.resume(job, name.text) { fail error.not_found() }
     http.empty(204)
