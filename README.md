@@ -3,7 +3,7 @@
 An HTTP service that coordinates a conversion over millions of records. An operator submits the
 record keys, and workers claim stretches of them and report their progress. Idle workers get the end
 of a slow worker's stretch. A batch that fails is halved until the bad records are alone, and those
-are set aside for the operator to fix and rerun.
+are set aside for the operator to fix and rerun. A worker that fails on everything is suspended.
 
 ## Running it
 
@@ -81,6 +81,45 @@ While the server's memory (`STET_MEMORY`) is half full or its disk is nearly ful
 no reply of over 2,000 bytes, and a retry of one gets 409 `already_done`. The worker should then
 find the claim in `GET /claims`, and give it back.
 
+## When workers are suspended
+
+For each worker of a job, `GET /jobs/:job/workers` shows:
+
+| Field | |
+|-|-|
+| `name`, `is_suspended` | |
+| `done`, `failures` | How many records it has reported done, and how many failures it has reported |
+| `streak` | Its failures since it last finished a record or was resumed, leaving out those of records that have ever been rerun |
+| `set_aside` | How many records are now set aside with one of its failures |
+
+A failure that raises a streak to the job's `max_streak` or beyond suspends the worker, and 0 means
+never. Until you resume it, it gets no new claim in that job. It keeps the claims that it holds and
+its reports are accepted, but none of its failures can set a record aside. What's already set aside
+stays so.
+
+**A job is only sure to finish with two working workers that aren't suspended.** A long run of bad
+records looks just like broken workers, and may suspend them all. The job then waits for you, so
+watch its `suspended`. To tell the two apart, look at the list:
+
+- If other workers' `done` keeps growing and their streaks stay low, the suspended ones are probably
+  broken, above all if their own `done` is 0.
+- If all are suspended, read the reasons in `GET /jobs/:job/set-aside` and
+  `GET /jobs/:job/stretches/waiting`. Bad records tend to be neighbors, with reasons about their data,
+  that stopped workers which had been doing well.
+- To be sure, run a suspended worker's converter by hand on a record that you know is good. If that
+  fails, the worker is broken. If it works, and the failed records fail by hand too, they're bad.
+
+**If workers are broken,** suspend any that aren't yet. Send `…/rerun` for each until `left` is 0.
+That puts back any bad records of theirs too, which are then set aside again. Resume a worker only
+once its converter is mended, since failures of rerun records won't suspend it again.
+
+**If the records are bad,** raise `max_streak` or set it to 0, and resume the workers. Once they're
+past those records, set it back. Then fix the records that were set aside, and rerun them by key.
+
+A job from before this setting has `max_streak` 0, and its workers' `done`, `failures` and `streak`
+count from the upgrade. Back up before upgrading. The first start reads every stretch, which took
+three seconds for half a million.
+
 ## When a record is stuck
 
 A record is *stuck* once two claims of it alone have lapsed, until it's done or set aside. It's
@@ -92,7 +131,7 @@ waiting or claimed, it's still offered, and its job won't finish until a worker 
 2. Otherwise fix the record or the converter, and restart any workers that are down. It needs no
    rerun, and leaves the list when a worker has done it.
 3. If you can't fix it yet, have your workers outlive the crash and report it, as below. Once it has
-   failed alone on two of them, it's set aside and the job can finish.
+   failed alone on two that aren't suspended, it's set aside and the job can finish.
 
 ## What a worker has to do
 

@@ -329,3 +329,75 @@ test "of a worker's failures that arrive at once, only those before its suspensi
     expect standing("ann") == "0 done, 3 failed, streak 3, 0 set aside, suspended"
   })
 }
+
+// Returns false if the worker got no claim. It tries one as a single batch, which fails if it has
+// any of the `bad` records.
+fn try_a_claim(worker: Str, bad: [Int]) -> Bool {
+  answer = ask(worker)
+  if answer.text_at("status") != "claimed" { return false }
+
+  (from, to) = (answer.int_at("start"), answer.int_at("end"))
+  held = Held { worker, id: answer.text_at("id") }
+  _ = if bad.any(position => from <= position < to) {
+    held.fail_batch(from, to)
+  } else {
+    held.progress(to)
+  }
+
+  true
+}
+
+// The workers take turns until none of them gets a claim.
+fn work_until_idle(broken: [Str], bad: [Int]) {
+  everything = List.filled_by(40, i => i)
+  for _ in 0..200 {
+    var is_busy = false
+    for worker in ["ann", "bo", "cy"] {
+      if try_a_claim(worker, if broken.has(worker) { everything[..] } else { bad }) {
+        is_busy = true
+      }
+    }
+
+    if not is_busy { return }
+  }
+
+  panic("the workers never ran out of work")
+}
+
+test "broken workers spoil few records, and the steps in README.md leave just the bad ones" {
+  broken = each("ann", "ann bo", "ann bo cy").words().list()
+  stretch_size = each(1, 4, 40)
+  bad: List<Int> = [3, 30]
+  with_server(() => {
+    start_job(40, stretch_size, max_streak: 8)
+    work_until_idle(broken, bad)
+    for worker in broken { expect standing(worker).ends_with("suspended") }
+
+    // A good record takes two failures of broken workers, and each has seven that can be held.
+    expect operator().get("/jobs/j").int_at("set_aside") <= bad.size + broken.size * 7 / 2
+
+    for worker in broken {
+      expect order("rerun", worker).int_at("left") == 0
+      expect order("resume", worker).status() == 204
+    }
+
+    work_until_idle([], bad)
+    expect counts() == "0 waiting, 0 claimed, 38 done, 2 set aside"
+    for position in bad { expect record(position).starts_with("set_aside") }
+  })
+}
+
+test "a long run of bad records suspends every worker, and the job waits for the operator" {
+  bad = List.filled_by(20, i => i)
+  with_server(() => {
+    start_job(40, stretch_size: 1, max_streak: 8)
+    work_until_idle([], bad)
+    job = operator().get("/jobs/j")
+    expect job.int_at("suspended") == 3 and job.json_at("is_finished") == "false"
+
+    _ = set_max_streak(0)
+    for worker in ["ann", "bo"] { _ = order("resume", worker) }
+    work_until_idle([], bad)
+    expect counts() == "0 waiting, 0 claimed, 20 done, 20 set aside"
+  })
+}
