@@ -111,7 +111,9 @@ watch its `suspended`. To tell the two apart, look at the list:
 
 **If workers are broken,** suspend any that aren't yet. Send `…/rerun` for each until `left` is 0.
 That puts back any bad records of theirs too, which are then set aside again. Resume a worker only
-once its converter is mended, since failures of rerun records won't suspend it again.
+once its converter is mended, since failures of rerun records won't suspend it again. A rerun of
+5,000 records with the longest reasons fits in a `STET_MEMORY` of 128M, but gets 503 at 64M. If that
+happens, raise the limit, or rerun fewer at a time by key.
 
 **If the records are bad,** raise `max_streak` or set it to 0, and resume the workers. Once they're
 past those records, set it back. Then fix the records that were set aside, and rerun them by key.
