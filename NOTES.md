@@ -1,8 +1,9 @@
 # Notes
 
 ## Open questions about the spec
-- **Does resuming a worker that isn't suspended clear its streak?** It does, since the streak counts
-  from when it "was resumed". The alternative is that such a request changes nothing.
+- **Should a lower `lease_seconds` reach the claims that workers already hold?** It doesn't. A worker
+  is told the length once, with its claim, and counts on it at each renewal, so a shorter lease would
+  break rule 2. Reaching them would take workers that read a new length from each report's reply.
 
 ## Rules that must always hold
 1. Every record is always in exactly one state: waiting, claimed, done or set aside.
@@ -22,8 +23,19 @@
 9. No record becomes set aside on a failure from a worker that's suspended at that moment. That goes
    for both of its failures, and for the one that suspends the worker.
 10. A suspended worker gets no new claim in that job until an operator resumes it.
+11. A request to change settings changes just those that it names, in just its own job. A refused one
+    changes nothing.
+12. That request itself changes no record's state, and suspends and resumes nobody.
 
 ## Other rules
+- Each renewal of a lease runs for the longer of what its worker was told with the claim and the
+  job's `lease_seconds` at that moment. A change of settings itself moves no lease's end. A claim
+  that's older than changeable leases was told the `lease_seconds` that its job was created with.
+- A new `stretch_size` is for new claims. It resizes none that's held, and joins no stretches that
+  were halved or split.
+- A new `slow_seconds` also judges the claims that are already held, from when each began. One that
+  has been asked to split stays asked.
+- A setting that's sent as null gets 400.
 - Workers differ by name. A record that has failed alone waits for a second name, so with only one
   worker its job doesn't finish.
 - A claim is slow once it has lasted `slow_seconds` and, at its pace so far, needs longer than that
@@ -49,6 +61,7 @@
 - Only a failure that adds to a streak can suspend. So after `max_streak` is lowered, a worker that's
   past it goes on until its next such failure. The records that a report finishes clear the streak
   before its failure is counted.
+- Resuming a worker clears its streak, even if it isn't suspended.
 - A suspended worker's earlier failure stays on a waiting record until another takes its place, so it
   counts again if the worker is resumed first.
 - In data that's older than the list of workers, those are listed that hold a claim, have a failure on
@@ -61,5 +74,4 @@
 - Keys are compared byte for byte, and needn't be sorted. Two jobs may have the same key.
 - A worker may hold 100 claims in a job, not counting any that have run out.
 - An operator can't act as a worker, and a token that's in both lists is a worker's.
-- Every operator and worker may use every job. A job is never paused or removed, and its
-  `lease_seconds` never changes.
+- Every operator and worker may use every job. A job is never paused, renamed or removed.
