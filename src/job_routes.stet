@@ -6,7 +6,7 @@ import server/verbs { Verbs }
 import ./access { Operator }
 import ./record_keys { DuplicateKey, Position, RecordKey, RecordKeys }
 import ./roster { MaxStreak }
-import ./state { database, max_page_size, Job, JobName, PageSize, Seconds }
+import ./state { database, max_page_size, Job, JobName, PageSize, Seconds, State }
 
 // This has room for a full page of the longest keys, even if JSON escapes every byte.
 pub const large_body = http.Options { max_body: 16 << 20, cpu: 5s }
@@ -83,14 +83,24 @@ fn start_job(operator: Operator, request: Request, job: Str) -> Response {
   })
 }
 
-data Settings is Json { max_streak: MaxStreak }
+// A setting that's left out keeps its value.
+data Settings { stretch_size: PageSize?, slow_seconds: Seconds?, max_streak: MaxStreak? }
+  where stretch_size is not none or slow_seconds is not none or max_streak is not none,
+    "must have at least one setting"
+
+Settings is Json { null_is_none = false }
 
 fn change_settings(operator: Operator, request: Request, job: Str, new: Settings) -> Response {
   database.write(request, operator, (state, _) => {
-    if not state.jobs.update(job, row => { row.max_streak = new.max_streak }) {
-      fail error.not_found()
-    }
-
+    apply_settings(edit state, job, new)
     http.empty(204)
   })
+}
+
+fn apply_settings(edit state: State, name: Str, new: Settings) {
+  var job = error.found(state.jobs.get(name))
+  if new.stretch_size is some(size) { job.stretch_size = size }
+  if new.slow_seconds is some(seconds) { job.slow_seconds = seconds }
+  if new.max_streak is some(streak) { job.max_streak = streak }
+  state.jobs.put(name, job)
 }

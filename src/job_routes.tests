@@ -1,6 +1,6 @@
 import tasks
-import server/scenarios { anonymous, kill, power_loss, start }
-import ./scenes { ask, client, operator, set_max_streak, with_server }
+import server/scenarios { anonymous, kill, power_loss, start, wait }
+import ./scenes { ask, client, hold, operator, set, set_max_streak, span, with_server }
 
 with scenarios
 
@@ -41,7 +41,7 @@ test "a job has the settings that it was given, or else the defaults" {
   })
 }
 
-test "max_streak can be changed within its range, and no other setting can" {
+test "max_streak can be changed within its range, and lease_seconds can't" {
   with_server(() => {
     expect set_max_streak(1).status() == 404
     _ = operator().post("/jobs", `{"name":"j"}`)
@@ -54,6 +54,57 @@ test "max_streak can be changed within its range, and no other setting can" {
     kill()
     start([])
     expect settings_of("j") == [1_000, 60, 10, 1_000_000]
+  })
+}
+
+test "each new claim has the stretch_size of the moment" {
+  with_server(() => {
+    scenes.start_job(10, stretch_size: 4)
+    _ = hold("ann", "0..4").progress(4)
+    expect set("stretch_size", 2).status() == 204
+    _ = hold("ann", "4..6").progress(6)
+    expect set("stretch_size", 5_000).status() == 204
+    _ = hold("ann", "6..10")
+  })
+}
+
+test "a new stretch_size leaves a held claim whole, and a failed batch's halves apart" {
+  with_server(() => {
+    scenes.start_job(4, stretch_size: 4)
+    ann = hold("ann", "0..4")
+    expect set("stretch_size", 1).status() == 204
+    expect ann.progress(0).body == `{"done_to":0,"end":4}`
+    expect ann.fail_batch(0, 4).status() == 204
+    expect set("stretch_size", 5_000).status() == 204
+    for half in ["0..2", "2..4"] { _ = hold("bo", half) }
+  })
+}
+
+test "a lower slow_seconds has a held claim asked to split, and a higher one leaves it asked" {
+  with_server(() => {
+    scenes.start_job(100, slow_seconds: 3_600)
+    ann = hold("ann", "0..100")
+    _ = ann.progress(20)
+    wait(3s)
+    expect span(ask("bo")) == "wait"
+    expect ann.progress(20).body == `{"done_to":20,"end":100}`
+
+    for seconds in [1, 3_600] {
+      expect set("slow_seconds", seconds).status() == 204
+      expect span(ask("bo")) == "wait"
+      expect ann.progress(20).body == `{"done_to":20,"end":100,"split_at":60}`
+    }
+  })
+}
+
+test "a higher slow_seconds spares a held claim that would have been slow" {
+  with_server(() => {
+    scenes.start_job(100, slow_seconds: 1)
+    ann = hold("ann", "0..100")
+    wait(3s)
+    expect set("slow_seconds", 3_600).status() == 204
+    expect span(ask("bo")) == "wait"
+    expect ann.progress(20).body == `{"done_to":20,"end":100}`
   })
 }
 
@@ -112,7 +163,7 @@ test "of two pages sent at once for the same position, only one is added" {
     expect statuses.sorted() == [200, 409]
     _ = operator().post("/jobs/j/start", "")
     expect ask("ann").json_at("keys") == pages[if statuses[0] == 200 { 0 } else { 1 }]
-    expect scenes.span(ask("ann")) == "wait"
+    expect span(ask("ann")) == "wait"
   })
 }
 

@@ -77,9 +77,11 @@ pub fn start_job(
   expect operator().post("/jobs/j/start", "").status() == 204
 }
 
-pub fn set_max_streak(streak: Int) -> Reply {
-  operator().post("/jobs/j/settings", json.object().put("max_streak", streak).finish())
+pub fn set(setting: Str, value: Int) -> Reply {
+  operator().post("/jobs/j/settings", json.object().put(setting, value).finish())
 }
+
+pub fn set_max_streak(streak: Int) -> Reply { set("max_streak", streak) }
 
 pub fn ask(worker: Str) -> Reply { client(worker).post("/jobs/j/claims", "") }
 
