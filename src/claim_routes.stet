@@ -7,6 +7,7 @@ import server/verbs { Verbs }
 import ./access { Worker }
 import ./ledger { Claim }
 import ./pace
+import ./promises
 import ./record_keys { RecordKey }
 import ./state { database, Job, State }
 import ./stretch { OutsideClaim, Stretch, Suspended }
@@ -41,6 +42,7 @@ spec fn Assignment.is_saved(self, state: State, job: Str, worker: Str, now: Mome
     and lease.id == @id
     and lease.worker == worker
     and lease.done_to == @start
+    and lease.told_seconds == @lease_seconds
     and lease.expires_at == now + Duration.from_seconds(@lease_seconds)
 }
 
@@ -123,7 +125,7 @@ fn assign(edit state: State, edit tx: Tx, name: Str, waiting: Stretch) -> Assign
   keys.truncate(count_that_fit(keys))
 
   id = tx.new_id()
-  pieces = waiting.hand_out(id, tx.user_id, keys.size, tx.now, job.lease_end(tx.now))
+  pieces = waiting.hand_out(id, tx.user_id, keys.size, tx.now, job.lease_seconds)
   state.replace(name, waiting, pieces, tx)
   state.roster.enroll(name, tx.user_id)
   Assignment { id, start, end: pieces[0].end, lease_seconds: job.lease_seconds, keys }
@@ -199,7 +201,7 @@ fn take_report(edit state: State, tx: Tx, report: Report) -> Remaining {
         and lease.worker == tx.user_id
         and lease.done_to == result.done_to
         and state.jobs.row(job) is some(settings)
-        and lease.expires_at == tx.now + Duration.from_seconds(settings.lease_seconds)
+        and promises.is_renewed(lease, settings, tx.now)
     }
   }
 
@@ -215,7 +217,7 @@ fn take_report(edit state: State, tx: Tx, report: Report) -> Remaining {
   }
 
   Claim { job, stretch } = own_claim(state, tx, report.claim_id)
-  expires_at = state.job(job).lease_end(tx.now)
+  expires_at = state.job(job).renewed_end(stretch.lease(), tx.now)
 
   // If the report is refused further down, these counts are undone with the rest of the change.
   finished = stretch.newly_done(report.news.done_to()) catch e { fail refusal(e) }

@@ -84,9 +84,16 @@ fn start_job(operator: Operator, request: Request, job: Str) -> Response {
 }
 
 // A setting that's left out keeps its value.
-data Settings { stretch_size: PageSize?, slow_seconds: Seconds?, max_streak: MaxStreak? }
-  where stretch_size is not none or slow_seconds is not none or max_streak is not none,
-    "must have at least one setting"
+data Settings {
+  stretch_size: PageSize?,
+  lease_seconds: Seconds?,
+  slow_seconds: Seconds?,
+  max_streak: MaxStreak?,
+}
+  where stretch_size is not none
+      or lease_seconds is not none
+      or slow_seconds is not none
+      or max_streak is not none, "must have at least one setting"
 
 Settings is Json { null_is_none = false }
 
@@ -98,9 +105,18 @@ fn change_settings(operator: Operator, request: Request, job: Str, new: Settings
 }
 
 fn apply_settings(edit state: State, name: Str, new: Settings) {
-  var job = error.found(state.jobs.get(name))
-  if new.stretch_size is some(size) { job.stretch_size = size }
-  if new.slow_seconds is some(seconds) { job.slow_seconds = seconds }
-  if new.max_streak is some(streak) { job.max_streak = streak }
-  state.jobs.put(name, job)
+  state.jobs.put(name, new.applied_to(error.found(state.jobs.get(name))))
+}
+
+fn Settings.applied_to(self, was: Job) -> Job {
+  var job = was
+  if @stretch_size is some(size) { job.stretch_size = size }
+  if @lease_seconds is some(seconds) {
+    job.first_lease_seconds = was.lease_seconds_at_first()
+    job.lease_seconds = seconds
+  }
+
+  if @slow_seconds is some(seconds) { job.slow_seconds = seconds }
+  if @max_streak is some(streak) { job.max_streak = streak }
+  job
 }

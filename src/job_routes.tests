@@ -1,6 +1,7 @@
 import tasks
 import server/scenarios { anonymous, kill, power_loss, start, wait }
 import ./scenes { ask, client, hold, operator, set, set_max_streak, span, with_server }
+import ./stretch
 
 with scenarios
 
@@ -41,15 +42,13 @@ test "a job has the settings that it was given, or else the defaults" {
   })
 }
 
-test "max_streak can be changed within its range, and lease_seconds can't" {
+test "max_streak can be changed within its range" {
   with_server(() => {
     expect set_max_streak(1).status() == 404
     _ = operator().post("/jobs", `{"name":"j"}`)
     for streak in [0, 1_000_000] { expect set_max_streak(streak).status() == 204 }
     for streak in [-1, 1_000_001] { expect set_max_streak(streak).status() == 400 }
-    for body in [`{}`, `{"max_streak":1,"lease_seconds":1}`] {
-      expect operator().post("/jobs/j/settings", body).status() == 400
-    }
+    expect operator().post("/jobs/j/settings", `{}`).status() == 400
 
     kill()
     start([])
@@ -106,6 +105,19 @@ test "a higher slow_seconds spares a held claim that would have been slow" {
     expect span(ask("bo")) == "wait"
     expect ann.progress(20).body == `{"done_to":20,"end":100}`
   })
+}
+
+test "a claim that's older than changeable leases is renewed for what its job had at first" {
+  now = Moment.epoch()
+  older = stretch.Lease { id: "id", worker: "ann", done_to: 0, claimed_at: now, expires_at: now }
+  var job = Job { stretch_size: 1, lease_seconds: 60, slow_seconds: 1 }
+  expect job.renewed_end(older, now) == now + 60s
+
+  for (lease_seconds, renewal) in [(30, 60s), (90, 90s), (1, 60s)] {
+    new = Settings { stretch_size: none, lease_seconds, slow_seconds: none, max_streak: none }
+    job = new.applied_to(job)
+    expect job.renewed_end(older, now) == now + renewal
+  }
 }
 
 test "a stranger can't create a job" {

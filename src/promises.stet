@@ -3,6 +3,7 @@
 import ./record_keys { RecordKey }
 import ./rerun_orders { RerunOrder }
 import ./roster { Roster }
+import ./state { Job }
 import ./stretch { Lease, Stretch }
 import ./worker_reports { News, Report }
 
@@ -55,23 +56,37 @@ pub spec fn still_holds(lease: Lease, piece: Stretch, start: Int, end: Int) -> B
     and piece.end == end
 }
 
-// A lease is only given to the worker that's calling. When it's given, and at each report on it, it
-// runs for just the job's `lease_seconds` from then. Nothing else moves its end.
+// A lease is only given to the worker that's calling, for just the job's `lease_seconds`, and never
+// forgets that length. At each report on it, it runs for that long from then, or for the job's
+// `lease_seconds` if that's now longer. Nothing else moves its end.
 pub spec fn gives_full_lease(
   whole: Stretch,
   piece: Stretch,
   news: News?,
   caller: Str,
   now: Moment,
-  lease_seconds: Int?,
+  settings: Job?,
 ) -> Bool {
   :claimed(lease) = piece.status else return true
-  if news is none and whole.status is :claimed(was) and was.id == lease.id {
-    return lease.worker == was.worker and lease.expires_at == was.expires_at
+  if whole.status is :claimed(was) and was.id == lease.id {
+    if lease.worker != was.worker or lease.told_seconds != was.told_seconds { return false }
+    if news is none { return lease.expires_at == was.expires_at }
+    return lease.worker == caller and settings is some(job) and is_renewed(lease, job, now)
   }
 
-  seconds = lease_seconds else return false
-  lease.worker == caller and lease.expires_at == now + Duration.from_seconds(seconds)
+  job = settings else return false
+  lease.worker == caller
+    and lease.told_seconds == job.lease_seconds
+    and lease.expires_at == now + Duration.from_seconds(job.lease_seconds)
+}
+
+pub spec fn is_renewed(lease: Lease, job: Job, now: Moment) -> Bool {
+  lease.expires_at == now + Duration.from_seconds(max(seconds_told(lease, job), job.lease_seconds))
+}
+
+// Returns the `lease_seconds` that came with a claim.
+pub spec fn seconds_told(lease: Lease, job: Job) -> Int {
+  lease.told_seconds else job.first_lease_seconds else job.lease_seconds
 }
 
 // A record is done exactly when it was already, or the worker that holds it says so.

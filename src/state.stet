@@ -8,7 +8,7 @@ import ./promises
 import ./record_keys { RecordKeys }
 import ./rerun_orders { RerunOrder }
 import ./roster { MaxStreak, Roster }
-import ./stretch { Stretch }
+import ./stretch { Lease, Stretch }
 import ./worker_reports { Report }
 
 const name_characters = ascii_set_where(c => c is 'a'..='z' | '0'..='9' | '-' | '_')
@@ -30,10 +30,19 @@ pub data Job {
   slow_seconds: Seconds,      // how long a claim lasts before it can count as slow
   is_started: Bool = false,   // Keys are added before the start, and claimed after it.
   max_streak: MaxStreak = 0,  // This default is for jobs that are older than the setting.
+  // What `lease_seconds` was at first, if it has been set since. A claim that doesn't record what
+  // its worker was told is from before it could be set, and so was told this.
+  first_lease_seconds: Seconds? = none,
 }
 
-// Returns when a lease ends if it's given or renewed now.
-pub fn Job.lease_end(self, now: Moment) -> Moment { now + Duration.from_seconds(@lease_seconds) }
+pub fn Job.lease_seconds_at_first(self) -> Seconds { @first_lease_seconds else @lease_seconds }
+
+// Returns when a lease ends if it's renewed now. A worker is told the length only with its claim,
+// and counts on it at each renewal, so the job's setting can lengthen a lease but not shorten it.
+pub fn Job.renewed_end(self, lease: Lease, now: Moment) -> Moment {
+  told = lease.told_seconds else @lease_seconds_at_first()
+  now + Duration.from_seconds(max(told, @lease_seconds))
+}
 
 pub type State {
   pub jobs: store.Table<Text, Job> = store.Table(),  // by name
@@ -87,9 +96,9 @@ pub fn State.replace(
   spec is_rerun = promises.names_record(order, job, whole, (old @keys).key_at(job, whole.start))
   proved require every piece in pieces { promises.stays_set_aside(whole, piece, is_rerun) }
 
-  spec seconds = (old @jobs).row(job)?.lease_seconds
+  spec settings = (old @jobs).row(job)
   proved require every piece in pieces {
-    promises.gives_full_lease(whole, piece, news, tx.user_id, tx.now, seconds)
+    promises.gives_full_lease(whole, piece, news, tx.user_id, tx.now, settings)
   }
 
   claim @has_same_records(old self)
@@ -127,12 +136,12 @@ pub State is saved_state.Stored {
     kept_jobs = tx.keeps_rule("a job is never removed", all_remain)
     proved require kept_jobs
 
-    // A worker is told this once, and counts on it at each renewal.
+    // The workers of older claims were told this, and count on it at each renewal.
     same_leases = jobs.all_changes(before.jobs, (_, was, job) => {
-      was is none or was?.lease_seconds == job?.lease_seconds
+      was is none or was?.lease_seconds_at_first() == job?.lease_seconds_at_first()
     })
 
-    kept_leases = tx.keeps_rule("a job's lease_seconds never changes", same_leases)
+    kept_leases = tx.keeps_rule("a job's first lease_seconds is never forgotten", same_leases)
     proved require kept_leases
 
     may_resume = tx.role >= access.operator_role or roster.resumes_nobody(before.roster)

@@ -18,13 +18,17 @@ test "a job is never removed" {
   expect is_allowed(State {}, with_job) and not is_allowed(with_job, State {})
 }
 
-test "a job can be started, but its lease_seconds never changes" {
+test "a job can be started, and its lease_seconds changed if the first is remembered" {
   var before = State {}
   before.jobs.insert("j", Job { stretch_size: 1, lease_seconds: 5, slow_seconds: 1 })
   var started = copy before, shorter = copy before
   _ = started.jobs.update("j", job => { job.is_started = true })
   _ = shorter.jobs.update("j", job => { job.lease_seconds = 4 })
   expect is_allowed(before, started) and not is_allowed(before, shorter)
+
+  var remembering = copy shorter
+  _ = remembering.jobs.update("j", job => { job.first_lease_seconds = 5 })
+  expect is_allowed(before, remembering) and not is_allowed(remembering, shorter)
 }
 
 test "a change that isn't an operator's can suspend a worker, but can't end a suspension" {

@@ -3,6 +3,7 @@
 import json { Json }
 import ./promises
 import ./record_keys { Position }
+import ./state { Seconds }
 import ./worker_reports { FailedBatch, News }
 
 pub type RecordState = waiting | claimed | done | set_aside
@@ -16,6 +17,9 @@ pub data Lease {
   claimed_at: Moment,
   expires_at: Moment,
   is_split_wanted: Bool = false,  // An idle worker would take the end.
+  // The `lease_seconds` that its worker was told. It's none in a claim that's older than this
+  // field.
+  told_seconds: Seconds? = none,
 }
 
 pub type Reason = Text where it.size <= 4_096
@@ -121,7 +125,7 @@ pub fn Stretch.hand_out(
   worker: Str,
   most: Size,
   now: Moment,
-  expires_at: Moment,
+  told_seconds: Seconds,
 ) -> List<Stretch> {
   require @status is :waiting, most > 0
   claim result[0].status is :claimed(lease) and lease.worker == worker
@@ -129,7 +133,8 @@ pub fn Stretch.hand_out(
   claim all_are(result, @start + most, @end, :waiting)
 
   end = @start + min(most, @size())
-  lease = Lease { id, worker, done_to: @start, claimed_at: now, expires_at }
+  expires_at = now + Duration.from_seconds(told_seconds)
+  lease = Lease { id, worker, done_to: @start, claimed_at: now, expires_at, told_seconds }
   var pieces: List<Stretch> = [Stretch { ..self, end, status: :claimed(lease) }]
   add_part(edit pieces, end, @end, :waiting, @lapses)
   pieces
