@@ -4,8 +4,7 @@ import server/access_test { Customer }
 import server/request_search
 import server/scenarios { Reply }
 import ./scenes {
-  ask, client, counts, hold, operator, order, set_max_streak, span, standing, start_job,
-  with_server,
+  ask, client, counts, hold, operator, order, span, standing, start_job, with_server,
 }
 
 with scenarios
@@ -85,6 +84,17 @@ test "whatever fails, a worker's retried rerun says what it put back" {
   })
 }
 
+test "whatever fails, new settings are saved together or not at all, and are kept once confirmed" {
+  with_server(() => {
+    start_patient_job()
+    body = `{"stretch_size":2,"lease_seconds":30}`
+    reply = simulate(() => operator().post("/jobs/j/settings", body))
+    answer = ask("ann")
+    told = "{span(answer)} for {answer.int_at("lease_seconds")}"
+    expect told == "0..2 for 30" or (told == "0..4 for 86400" and reply.end is not :status(204))
+  })
+}
+
 // Passes through every route, so that the search has working requests to vary. Everyone shares the
 // one job, so only the first call sets it up.
 fn set_up(_name: Str) -> Customer {
@@ -98,7 +108,8 @@ fn set_up(_name: Str) -> Customer {
     _ = operator().post("/jobs/j/rerun", `{"keys":["k1"]}`)
     _ = order("suspend", "bo")
     _ = order("resume", "bo")
-    _ = set_max_streak(3)
+    settings = `{"stretch_size":50,"lease_seconds":30,"slow_seconds":5,"max_streak":3}`
+    _ = operator().post("/jobs/j/settings", settings)
     for worker in ["ann", "bo"] { _ = hold(worker, "1..2").fail_batch(1, 2) }
     _ = order("rerun", "ann")
     for worker in ["ann", "bo"] { _ = hold(worker, "1..2").fail_batch(1, 2) }

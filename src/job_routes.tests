@@ -1,6 +1,6 @@
 import tasks
 import server/scenarios { anonymous, kill, power_loss, start, wait }
-import ./scenes { ask, client, hold, operator, set, set_max_streak, span, with_server }
+import ./scenes { ask, client, hold, operator, order, set, set_max_streak, span, with_server }
 import ./stretch
 
 with scenarios
@@ -28,9 +28,11 @@ test "a job's name and settings are checked" {
   with_server(() => { expect operator().post("/jobs", body).status() == 400 })
 }
 
+const setting_names: List<Text> = ["stretch_size", "lease_seconds", "slow_seconds", "max_streak"]
+
 fn settings_of(job: Str) -> List<Int> {
   shown = operator().get("/jobs/{job}")
-  ["stretch_size", "lease_seconds", "slow_seconds", "max_streak"].map(name => shown.int_at(name))
+  setting_names.map(name => shown.int_at(name))
 }
 
 test "a job has the settings that it was given, or else the defaults" {
@@ -53,6 +55,99 @@ test "max_streak can be changed within its range" {
     kill()
     start([])
     expect settings_of("j") == [1_000, 60, 10, 1_000_000]
+  })
+}
+
+fn send_settings(job: Str, body: Str) -> Int {
+  operator().post("/jobs/{job}/settings", body).status()
+}
+
+test "a request changes just the settings that it names, in its own job, and they survive a crash" {
+  with_server(() => {
+    for name in ["a", "b"] {
+      _ = operator().post("/jobs", json.object().put("name", name).finish())
+    }
+
+    all = `{"stretch_size":7,"lease_seconds":86400,"slow_seconds":3,"max_streak":0}`
+    for body in [all, `{"slow_seconds":4}`, `{"slow_seconds":4}`] {
+      expect send_settings("a", body) == 204
+    }
+
+    for _ in 0..2 {
+      listed = operator().get("/jobs")
+      for i, expected in [[7, 86_400, 4, 0], [1_000, 60, 10, 50]] {
+        expect setting_names.map(name => listed.int_at("jobs.{i}.{name}")) == expected
+        expect listed.json_at("jobs.{i}.is_started") == "false"
+      }
+
+      power_loss()
+      start([])
+    }
+  })
+}
+
+test "each setting can be changed alone, within the limits of a new job and no further" {
+  (index, lowest, highest) = each((0, 1, 5_000), (1, 1, 86_400), (2, 1, 86_400), (3, 0, 1_000_000))
+  with_server(() => {
+    name = setting_names[index]
+    expect set(name, lowest).status() == 404
+    scenes.submit(1, stretch_size: 3, lease_seconds: 4, slow_seconds: 5, max_streak: 6)
+    var expected: List<Int> = [3, 4, 5, 6]
+    for (valid, invalid) in [(lowest, lowest - 1), (highest, highest + 1)] {
+      expect set(name, valid).status() == 204 and set(name, invalid).status() == 400
+      expected[index] = valid
+      expect settings_of("j") == expected
+    }
+  })
+}
+
+test "a refused request changes no setting" {
+  with_server(() => {
+    _ = operator().post("/jobs", `{"name":"j"}`)
+    refused = [
+      `{}`,
+      `{"name":"other"}`,
+      `{"stretch_size":5001}`,
+      `{"slow_seconds":86401}`,
+      `{"lease_seconds":"30"}`,
+      `{"stretch_size":10,"lease_seconds":0}`,
+      `{"stretch_size":10,"lease_seconds":null}`,
+      `{"stretch_size":10,"name":"j"}`,
+      `{"stretch_size":10,"first_lease_seconds":1}`,
+      "",
+    ]
+
+    for body in refused { expect send_settings("j", body) == 400 }
+    expect client("ann").post("/jobs/j/settings", `{"stretch_size":10}`).status() == 403
+    expect settings_of("j") == [1_000, 60, 10, 50]
+  })
+}
+
+test "requests that change different settings at the same time all take effect" {
+  with_server(() => {
+    scenes.start_job(1)
+    statuses = simulate(only: [], () => {
+      tasks.map_index(4, i => set(setting_names[i], i + 1).status())
+    })
+
+    expect statuses == [204, 204, 204, 204] and settings_of("j") == [1, 2, 3, 4]
+  })
+}
+
+test "a finished job stays finished when its settings change, and a rerun goes by the new ones" {
+  with_server(() => {
+    scenes.start_job(1)
+    for worker in ["ann", "bo"] { _ = hold(worker, "0..1").fail_batch(0, 1) }
+    expect order("suspend", "bo").status() == 204
+    expect set("lease_seconds", 30).status() == 204
+
+    job = operator().get("/jobs/j")
+    expect job.json_at("is_finished") == "true"
+    expect job.int_at("set_aside") == 1 and job.int_at("suspended") == 1
+
+    expect operator().post("/jobs/j/rerun", `{"keys":["k0"]}`).status() == 204
+    answer = ask("ann")
+    expect span(answer) == "0..1" and answer.int_at("lease_seconds") == 30
   })
 }
 
