@@ -2,13 +2,18 @@
 // nothing of stretches.
 import json
 import server/scenarios { Reply, kill, start, wait }
-import ./scenes {
-  Held, ask, client, counts, operator, order, set_max_streak, span, start_job, with_server,
-}
+import ./scenes { Held, ask, client, counts, operator, order, set, span, start_job, with_server }
 
 const record_count = 7
 const stretch_size = 4
 const lease_seconds = 90  // not the default, so that a lease which ignores the job's is noticed
+
+// It takes one, two or three pauses to outlast these.
+table LeaseLength | seconds: Int {
+  short           | 65
+  middling        | 90
+  long            | 155
+}
 
 type Name = ann | bo | cy
 type Few = Int where 0 <= it <= 3
@@ -30,6 +35,9 @@ type Step =
   | suspend(Name)
   | resume(Name)
   | set_max_streak(Few)
+  | set_stretch_size(Index)
+  | set_lease_seconds(LeaseLength)
+  | set_slow_seconds(Few)
 
 // `silent_on` has the worker of each claim of this record alone that has lapsed.
 data Record {
@@ -39,13 +47,17 @@ data Record {
   was_rerun: Bool = false,
 }
 
-data Hold { held: Held, start: Int, done_to: Int, end: Int, renewed_at: Int }
+// `told` is the lease_seconds that came with the claim.
+data Hold { held: Held, start: Int, done_to: Int, end: Int, told: Int, lapses_at: Int }
 data Worker { is_suspended: Bool = false, done: Int = 0, failures: Int = 0, streak: Int = 0 }
 
 data Model {
   records: List<Record> = List.filled(record_count, Record {}),
   holds: List<Hold> = [],
   workers: Map<Text, Worker> = Map(),  // those that have had a claim
+  stretch_size: Int = stretch_size,
+  lease_seconds: Int = lease_seconds,
+  slow_seconds: Int = 10,
   max_streak: Int = 50,
   seconds: Int = 0,
 }
@@ -65,7 +77,8 @@ fn Model.settle(edit self, index: Int, done_to: Int, end: Int) {
   }
 
   @mark(end, hold.end, "waiting")
-  @holds[index] = Hold { ..hold, done_to, end, renewed_at: @seconds }
+  lapses_at = @seconds + max(hold.told, @lease_seconds)
+  @holds[index] = Hold { ..hold, done_to, end, lapses_at }
 }
 
 fn Record.is_open_to(self, worker: Str) -> Bool {
@@ -78,7 +91,7 @@ fn Model.is_suspended(self, worker: Str) -> Bool { @workers.get(worker)?.is_susp
 fn Model.ask_for_work(edit self, worker: Str) -> Bool {
   for index in 0..@holds.size {
     hold = copy @holds[index]
-    if hold.done_to == hold.end or @seconds - hold.renewed_at < lease_seconds { continue }
+    if hold.done_to == hold.end or @seconds < hold.lapses_at { continue }
 
     if hold.end == hold.start + 1 { @records[hold.start].silent_on.push(hold.held.worker) }
     @settle(index, hold.done_to, hold.done_to)
@@ -93,12 +106,13 @@ fn Model.ask_for_work(edit self, worker: Str) -> Bool {
 
   (start, end) = (answer.int_at("start"), answer.int_at("end"))
   expect start < end and @records[start..end].all(record => record.is_open_to(worker))
-  expect end - start <= stretch_size and answer.int_at("lease_seconds") == lease_seconds
+  expect end - start <= @stretch_size and answer.int_at("lease_seconds") == @lease_seconds
   expect answer.json_at("keys") == json.encode(List.filled_by(end - start, i => "k{start + i}"))
   @mark(start, end, "claimed")
   if not @workers.has(worker) { @workers[worker] = Worker {} }
   held = Held { worker, id: answer.text_at("id") }
-  @holds.push(Hold { held, start, done_to: start, end, renewed_at: @seconds })
+  told = @lease_seconds
+  @holds.push(Hold { held, start, done_to: start, end, told, lapses_at: @seconds + told })
   true
 }
 
@@ -184,9 +198,10 @@ fn Model.resume(edit self, name: Str) {
   }
 }
 
-fn Model.set_max_streak(edit self, streak: Int) {
-  expect set_max_streak(streak).status() == 204
-  @max_streak = streak
+// Changes a setting on the server, and returns its new value.
+fn set_to(setting: Str, value: Int) -> Int {
+  expect set(setting, value).status() == 204
+  value
 }
 
 fn Model.take_step(edit self, step: Step) {
@@ -197,8 +212,8 @@ fn Model.take_step(edit self, step: Step) {
     :split(back, done, size) => @split(latest - back, done, size)
     :fail_batch(back, done, size) => @fail_batch(latest - back, done, size)
     :fail_alone(worker) => if @ask_for_work(worker.name) { @fail_batch(latest + 1, 0, 1) }
-    :go_silent(worker) => if @ask_for_work(worker.name) { @pause(lease_seconds) }
-    :pause => @pause(65)  // One pause is inside a lease, and two are past it.
+    :go_silent(worker) => if @ask_for_work(worker.name) { @pause(@lease_seconds) }
+    :pause => @pause(65)
     :crash => {
       kill()
       start([])
@@ -207,7 +222,10 @@ fn Model.take_step(edit self, step: Step) {
     :rerun_worker(worker) => @rerun_worker(worker.name)
     :suspend(worker) => @suspend(worker.name)
     :resume(worker) => @resume(worker.name)
-    :set_max_streak(streak) => @set_max_streak(streak)
+    :set_max_streak(streak) => @max_streak = set_to("max_streak", streak)
+    :set_stretch_size(last) => @stretch_size = set_to("stretch_size", last + 1)
+    :set_lease_seconds(length) => @lease_seconds = set_to("lease_seconds", length.seconds)
+    :set_slow_seconds(more) => @slow_seconds = set_to("slow_seconds", 1 + more)
   }
 }
 
@@ -227,6 +245,11 @@ fn Model.compare(self) {
   for worker in Name.all { @compare_claims(worker.name) }
   @compare_stuck()
   @compare_workers()
+
+  job = operator().get("/jobs/j")
+  expect ["stretch_size", "lease_seconds", "slow_seconds", "max_streak"].map(
+    name => job.int_at(name)
+  ) == [@stretch_size, @lease_seconds, @slow_seconds, @max_streak]
 
   expect counts()
     == ["waiting", "claimed", "done", "set_aside"]
@@ -283,8 +306,8 @@ fn Model.compare_workers(self) {
 // Two workers that aren't suspended try each claim as one batch, which fails if it has a bad
 // record.
 fn Model.run_to_end(edit self, bad: [Index]) {
-  @pause(lease_seconds)
-  @set_max_streak(0)
+  @pause(LeaseLength.long.seconds)
+  @max_streak = set_to("max_streak", 0)
   for worker in ["ann", "bo"] { @resume(worker) }
   for _ in 0..3 * record_count {
     for worker in ["ann", "bo"] {
