@@ -98,6 +98,8 @@ data Settings {
 Settings is Json { null_is_none = false }
 
 fn change_settings(operator: Operator, request: Request, job: Str, new: Settings) -> Response {
+  claim before apply_settings(_, name, settings) { name == job and settings == new }
+
   database.write(request, operator, (state, _) => {
     apply_settings(edit state, job, new)
     http.empty(204)
@@ -105,6 +107,27 @@ fn change_settings(operator: Operator, request: Request, job: Str, new: Settings
 }
 
 fn apply_settings(edit state: State, name: Str, new: Settings) {
+  claim succeeds == (old state).jobs.has(name)
+  claim if fails { identical(state, old state) }
+
+  // No record, worker or other job changes.
+  claim identical(state.keys, old state.keys)
+    and identical(state.ledger, old state.ledger)
+    and identical(state.roster, old state.roster)
+  claim every other: Text {
+    if other != name { state.jobs.row(other) == (old state).jobs.row(other) }
+  }
+
+  // The job has each setting that was sent, and keeps the rest.
+  claim if (old state).jobs.row(name) is some(was) {
+    state.jobs.row(name) is some(job)
+      and job.stretch_size == (new.stretch_size else was.stretch_size)
+      and job.lease_seconds == (new.lease_seconds else was.lease_seconds)
+      and job.slow_seconds == (new.slow_seconds else was.slow_seconds)
+      and job.max_streak == (new.max_streak else was.max_streak)
+      and job.is_started == was.is_started
+  }
+
   state.jobs.put(name, new.applied_to(error.found(state.jobs.get(name))))
 }
 

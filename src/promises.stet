@@ -84,8 +84,24 @@ pub spec fn is_renewed(lease: Lease, job: Job, now: Moment) -> Bool {
   lease.expires_at == now + Duration.from_seconds(max(seconds_told(lease, job), job.lease_seconds))
 }
 
+// Whatever the settings have become, a worker that counts from its report, by the length that came
+// with its claim, never counts past the end of its lease.
+pub spec fn lasts_as_told(
+  whole: Stretch,
+  piece: Stretch,
+  news: News?,
+  now: Moment,
+  settings: Job?,
+) -> Bool {
+  :claimed(was) = whole.status else return true
+  :claimed(lease) = piece.status else return true
+  news is none
+    or (settings is some(job)
+      and lease.expires_at >= now + Duration.from_seconds(seconds_told(was, job)))
+}
+
 // Returns the `lease_seconds` that came with a claim.
-pub spec fn seconds_told(lease: Lease, job: Job) -> Int {
+spec fn seconds_told(lease: Lease, job: Job) -> Int {
   lease.told_seconds else job.first_lease_seconds else job.lease_seconds
 }
 

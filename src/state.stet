@@ -98,6 +98,10 @@ pub fn State.replace(
 
   spec settings = (old @jobs).row(job)
   proved require every piece in pieces {
+    promises.lasts_as_told(whole, piece, news, tx.now, settings)
+  }
+
+  proved require every piece in pieces {
     promises.gives_full_lease(whole, piece, news, tx.user_id, tx.now, settings)
   }
 
@@ -148,6 +152,13 @@ pub State is saved_state.Stored {
     kept_suspensions = tx.keeps_rule("only an operator ends a suspension", may_resume)
     proved require kept_suspensions
 
+    // Only an operator changes a job's settings, and that change touches no record or worker.
+    proved require if not after.has_same_settings(before) {
+      tx.role >= access.operator_role
+        and identical(ledger, before.ledger)
+        and identical(roster, before.roster)
+    }
+
     // Every record is in exactly one stretch.
     proved require if before.ledger.is_whole() { ledger.is_whole() }
 
@@ -165,6 +176,15 @@ pub spec fn State.has_same_records(self, before: State) -> Bool {
     and identical(@keys, before.keys)
     and every job: Text { @ledger.record_count(job) == before.ledger.record_count(job) }
     and if before.ledger.is_whole() { @ledger.is_whole() }
+}
+
+// Whether each job that was there `before` has the settings that it had then.
+spec fn State.has_same_settings(self, before: State) -> Bool {
+  every name: Text {
+    if before.jobs.row(name) is some(was) and @jobs.row(name) is some(job) {
+      job == Job { ..was, is_started: job.is_started }
+    }
+  }
 }
 
 // Each record has a key at its position, and there are no other keys.
