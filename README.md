@@ -54,7 +54,7 @@ takes `limit` (100, up to 5,000) and `cursor`, which is the `next` of the page b
 | `POST /jobs` | Creates a job: `name`, and optionally `stretch_size` (1,000, up to 5,000), `lease_seconds` (60), `slow_seconds` (10) and `max_streak` (50, up to 1,000,000) |
 | `POST /jobs/:job/keys` | Adds up to 5,000 `keys` of up to 256 bytes. `from` is how many the job has so far |
 | `POST /jobs/:job/start` | Closes the list of keys, and opens the job to workers |
-| `POST /jobs/:job/settings` | Changes `max_streak`, at any time. That itself suspends and resumes nobody |
+| `POST /jobs/:job/settings` | Changes one or more of `stretch_size`, `lease_seconds`, `slow_seconds` and `max_streak`, at any time and within the same limits. The rest keep their values. That itself changes no record, and suspends and resumes nobody |
 | `GET /jobs`, `GET /jobs/:job` | Counts the records in each state, those that are `stuck` and the `suspended` workers, and says if it `is_finished`. Workers may ask too |
 | `GET /jobs/:job/set-aside` | Lists the records to fix, each with its two failures |
 | `POST /jobs/:job/rerun` | Puts up to 5,000 set-aside `keys` back to waiting |
@@ -80,6 +80,22 @@ claim has fewer records. Keys of up to 206 letters and digits come 5,000 to a cl
 While the server's memory (`STET_MEMORY`) is half full or its disk is nearly full, the store keeps
 no reply of over 2,000 bytes, and a retry of one gets 409 `already_done`. The worker should then
 find the claim in `GET /claims`, and give it back.
+
+## When to change a setting
+
+You needn't stop or restart any worker.
+- **`lease_seconds`:** raise it if the log says that healthy workers "went silent", until it's well
+  over their longest gap between reports. Lower it if a dead worker's records sit idle too long.
+  A higher value reaches a held claim at its next report. A lower one never takes a claim below the
+  length that it came with, since its worker counts on that, so you still wait out the old claims.
+- **`stretch_size`:** raise it if workers finish claims so fast that they're mostly asking for work.
+  Lower it if a few workers hold everything while others wait, or a crash throws away too much. It
+  applies to new claims.
+- **`slow_seconds`:** raise it if healthy claims keep being split, toward the time that one normally
+  takes. Lower it if workers sit idle while a slow one plods on. It applies to held claims too.
+
+Back up before upgrading to a release that can change these. The earlier one refuses the data once a
+claim has been made or `lease_seconds` has been set.
 
 ## When workers are suspended
 
@@ -140,8 +156,9 @@ waiting or claimed, it's still offered, and its job won't finish until a worker 
 - **Convert a claim's records in order,** in batches of any size. The claim is over when `done_to`
   reaches its `end`.
 - **Stop when the lease runs out,** or a report gets `claim_gone`. A progress report or a split
-  renews the lease, even if nothing more is done. Each claim has its own: count `lease_seconds` from
-  when you first sent the last request that gave or renewed it. Listing a claim doesn't renew it.
+  renews the lease, even if nothing more is done. Each claim has its own: count the `lease_seconds`
+  that came with it, from when you first sent the last request that gave or renewed it. That's safe
+  however the job's settings change. Listing a claim doesn't renew it.
 - **When a reply has `split_at`, confirm a point** past everything that you've begun. It needn't be
   the one proposed: `end` declines, and `done_to` gives everything back. Once you've sent it, leave
   the records from there on alone, even if no reply comes.
@@ -160,8 +177,12 @@ for its tables, and the library's for who is calling and what the request says.
 - Until a lease runs out, its claim loses only what its own worker gives up in a report on that
   claim: the records before `done_to`, those from a split's `at` on, or all of them with a failure.
   No other request takes a record from it or moves the end of its lease, even one by that worker.
-- A lease is given only to the caller, and renewed only by its worker's report. Each time, it runs
-  for exactly the job's `lease_seconds`, which never changes.
+- A lease is given only to the caller, and renewed only by its worker's report. It's given for exactly
+  the job's `lease_seconds`, and renewed for that same length, or for the job's current one if that's
+  longer. So no change of settings makes a lease shorter than it was given for. A claim in older data
+  goes by its job's first `lease_seconds`, which is never forgotten.
+- Only an operator's request changes a job's settings, and one that does changes no record's state
+  and suspends and resumes nobody.
 - A record becomes done only when the worker that holds it reports a `done_to` past it, and then
   stays done.
 - A failure is held against a record only when the worker that holds it reports a failed batch of
@@ -183,6 +204,9 @@ These are proved of today's functions. Turning their answers into JSON is only t
 - A new claim's reply has the `id`, `start`, `end` and `lease_seconds` of the claim that was saved,
   and its `keys` are exactly those from `start` to `end`, in order. If a report's reply says that
   records are left, they're just those that the worker still holds, and its lease has been renewed.
+- Applying a request's settings gives its job each one that was sent, and leaves the other settings,
+  the other jobs, the records and the workers as they were. For an unknown job, it changes nothing.
+  That a request with a bad value is refused, and changes nothing, is only tested.
 - A failure that suspends its worker sets no record aside.
 - Only the resume route ends a suspension, and just for the job and the worker that it was sent.
 - Any keys that a page adds are the ones that it sent, in order, starting at `from`.
@@ -203,12 +227,12 @@ worker sent is only tested, beyond what the first list says.
 - A report is accepted exactly when its positions are in order and inside what's left of the claim.
 
 The rest is only tested: the rest of sign-in, which role may call each route, that valid requests
-are accepted, the lists, the choice of what to hand out or split, that a lapsed claim is taken back,
-that a rerun puts back every record that it should, a worker's counts, when its streak suspends it,
-that a claim can be retried, that a job finishes, and surviving crashes. The tests compare the server
-with a model of each record and worker, simulate races, crashes and disk faults, and run the built
-server through a large job, the largest requests and a broken worker (the scripts in test/). Opening
-an earlier release's data was only tried by hand. The server can't check that a worker keeps the
-rules above, and the proofs about leases go by the server's clock. That a claim's id finds that claim
-and no other is checked on every report, and that a key or a worker's name finds only its own records
-on every rerun.
+are accepted, the lists, the choice of what to hand out or split, that it goes by the latest
+`stretch_size` and `slow_seconds`, that a lapsed claim is taken back, that a rerun puts back every
+record that it should, a worker's counts, when its streak suspends it, that a claim can be retried,
+that a job finishes, and surviving crashes. The tests compare the server with a model of each record
+and worker, simulate races, crashes and disk faults, and run the built server through a large job,
+the largest requests and a broken worker (the scripts in test/). Opening an earlier release's data
+was only tried by hand. The server can't check that a worker keeps the rules above, and the proofs
+about leases go by the server's clock. That a claim's id finds that claim and no other is checked on
+every report, and that a key or a worker's name finds only its own records on every rerun.
