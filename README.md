@@ -171,36 +171,38 @@ waiting or claimed, it's still offered, and its job won't finish until a worker 
 
 ## What's proved, and what's tested
 
-These are proved for every route, including any that's added later. The proofs take the store's word
-for its tables, and the library's for who is calling and what the request says.
-- Every record is in exactly one stretch, which gives it one state. None is lost or doubled.
+The proofs take the store's word for its tables, the library's for who is calling and what the
+request says, and the server's clock for the time. The server can't check that a worker keeps the
+rules above.
+
+**Proved for every route,** including any that's added later:
+- Every record is in exactly one state. None is lost or doubled.
 - Until a lease runs out, its claim loses only what its own worker gives up in a report on that
   claim: the records before `done_to`, those from a split's `at` on, or all of them with a failure.
   No other request takes a record from it or moves the end of its lease, even one by that worker.
-- A lease is given only to the caller, and renewed only by its worker's report. It's given for exactly
-  the job's `lease_seconds`, and renewed for that same length, or for the job's current one if that's
-  longer. So no change of settings makes a lease shorter than it was given for. A claim in older data
-  goes by its job's first `lease_seconds`, which is never forgotten.
+- A lease is given only to the caller, for exactly the job's `lease_seconds`.
+- Only its worker's report renews a lease. It then runs for the length that it came with, or for the
+  job's current `lease_seconds` if that's longer. A claim from before that setting could be changed
+  goes by the value that its job was created with.
 - Only an operator's request changes a job's settings, and one that does changes no record's state
   and suspends and resumes nobody.
 - A record becomes done only when the worker that holds it reports a `done_to` past it, and then
   stays done.
 - A failure is held against a record only when the worker that holds it reports a failed batch of
-  just that record. It's set aside only on such a report, when a different worker's is already held
-  against it.
-- Who a record has failed on isn't forgotten, until it has been set aside and is put back to wait,
-  or that worker is suspended and a new failure takes its place.
+  just that record. It takes two such failures, on different workers, to set a record aside.
+- A failure that's held against a record stays until the record is rerun, or a new one takes its
+  place. The new one has to be the same worker's, unless that worker is suspended.
 - A set-aside record stays just as it is, until an operator's rerun names its job, and its key or a
   worker that it failed on.
 - No record becomes set aside if the worker of either failure is suspended, and no new failure of a
   suspended worker's is held against a record.
 - A suspended worker gets no new claim in that job, and only an operator's request ends a suspension.
-- A record is marked as rerun just when it's put back, and stays marked.
+- The server remembers exactly which records have ever been rerun.
 - A record's count of `lapses` goes up by one, and names the worker, just when a claim of it alone
   lapses. Only a rerun clears it. That two make it stuck, and listing it, are only tested.
 - A job has one key for each record, and no others. A key never changes its text or its position.
 
-These are proved of today's functions. Turning their answers into JSON is only tested.
+**Proved of today's code,** though turning its answers into JSON is only tested:
 - A new claim's reply has the `id`, `start`, `end` and `lease_seconds` of the claim that was saved,
   and its `keys` are exactly those from `start` to `end`, in order. If a report's reply says that
   records are left, they're just those that the worker still holds, and its lease has been renewed.
@@ -210,29 +212,36 @@ These are proved of today's functions. Turning their answers into JSON is only t
 - A failure that suspends its worker sets no record aside.
 - Only the resume route ends a suspension, and just for the job and the worker that it was sent.
 - Any keys that a page adds are the ones that it sent, in order, starting at `from`.
-- Adding keys never puts one in a job twice, provided that the store's index finds every key. That
-  proviso is only tested, since a proof can't see into an index on disk. The store also checks for
-  a duplicate at run time, on every change.
-- If any claim has lasted twice `slow_seconds`, has two records left and hasn't been asked to split,
-  then some claim is chosen to be asked. Which one, and telling its worker, are only tested.
+- Adding keys never puts one in a job twice, provided that the store's index finds every key, which
+  is only tested. The store also checks for a duplicate on every change.
 - A token signs in as an operator only if it wasn't found among the workers'.
 - A stretch's counts agree with its records' states, and looking up a position finds its stretch.
   Adding up a job's counts, and so saying that it's finished, is only tested.
 
-These are proved of the functions in src/stretch.stet. That a route calls them with just what the
-worker sent is only tested, beyond what the first list says.
+**Proved of one step of a request** (in src/stretch.stet and src/pace.stet). Beyond what the first
+list says, it's only tested that the routes take these steps, and give them the right facts: what the
+worker sent, who is suspended, and the job's claims and settings.
+- A report is accepted only if its positions are in order and inside what's left of the claim.
 - A split releases exactly the records from the confirmed point on.
 - A failed batch of one record counts against it, unless its worker is suspended. A larger batch
   comes back in pieces of at most half its size, rounded up. Silence counts as no failure.
-- A report is accepted exactly when its positions are in order and inside what's left of the claim.
+- The search for a claim to split picks one, if any has lasted twice `slow_seconds`, has two or more
+  records left and hasn't been asked.
 
-The rest is only tested: the rest of sign-in, which role may call each route, that valid requests
-are accepted, the lists, the choice of what to hand out or split, that it goes by the latest
-`stretch_size` and `slow_seconds`, that a lapsed claim is taken back, that a rerun puts back every
-record that it should, a worker's counts, when its streak suspends it, that a claim can be retried,
-that a job finishes, and surviving crashes. The tests compare the server with a model of each record
-and worker, simulate races, crashes and disk faults, and run the built server through a large job,
-the largest requests and a broken worker (the scripts in test/). Opening an earlier release's data
-was only tried by hand. The server can't check that a worker keeps the rules above, and the proofs
-about leases go by the server's clock. That a claim's id finds that claim and no other is checked on
-every report, and that a key or a worker's name finds only its own records on every rerun.
+**Checked on every call:** that a claim's id finds that claim and no other, and that a rerun's key or
+worker's name finds only its own records.
+
+**Only tested:**
+- The rest of sign-in, and which role may call each route.
+- That valid requests and reports are accepted, and that a request for work can be retried.
+- Which records are handed out, and how many.
+- That a worker's finding no work starts the search for a claim to split, which one is picked, and
+  telling its worker.
+- That a lapsed claim is taken back, that a rerun puts back every record that it should, and that a
+  job finishes.
+- The lists, a worker's counts, and when its streak suspends it.
+- Surviving crashes.
+
+The tests compare the server with a model of each record and worker, and simulate races, crashes and
+disk faults. The scripts in test/ run the built server through a large job, the largest requests and
+a broken worker. Opening an earlier release's data was only tried by hand.
