@@ -48,3 +48,49 @@ These follow the rules as they're written, but could hurt.
    was suspended. Following README.md, the operator sent her `…/rerun` (`left` 0) and resumed her.
    She wasn't offered S-1, and one failure on Bo set it aside, with the broken converter's as the
    other. NOTES.md says so, but the operator's steps in README.md don't.
+
+## 2027-01-09, of 03f6d9c
+
+### What I tried
+I looked where the review above didn't. The code is the same, so its findings stand. I found one small
+bug, and no lost data, panic or wrong state. All but the last item was on the built server.
+- Five million keys in a `STET_MEMORY` of 64M, with each request for work sent twice under one
+  idempotency key. Every key came once, in order. Three retries got `already_done`, as README.md allows.
+- Two operators submitting the same million keys at once, through 39 kills and shutdowns.
+- Setting aside 60,000 records, rerunning them by worker and finishing them. Also 6,000 jobs, and
+  120,000 renewals beside an idle worker. Nothing slowed down much.
+- Paging through the set-aside list while rerunning it, keys and reasons made of control characters,
+  names that begin with another name, odd token lists, and a data folder behind a link.
+- Failed writes, by a limit on file size. The report got 507, and worked once the limit was lifted.
+- In simulation, a full disk, and the clock moved either way. Setting it back an hour cut no lease
+  short, though a silent worker's claim then outlasted its lease.
+
+### Bugs
+**1. A worker whose name has a `.` or `..` segment can be suspended by its streak, but never resumed.**
+- **Input:** start the server with workers named `./ann` and `bo`. A job has only S-1, and `max_streak`
+  1. S-1 fails alone on `./ann`, who is then listed as suspended. The operator sends
+  `POST /jobs/j/workers/.%2Fann/resume`.
+- **Right answer:** 204, and she's resumed. She's a listed worker, and README.md puts no limit on
+  names. Or else the server should have refused that name when it started.
+- **What it did:** 400 `odd_path`, and the same for `./ann` and `%2E%2Fann`, and for `…/suspend` and
+  `…/rerun`. Once S-1 has failed on Bo, both get `wait`, and the job can't finish until a worker with
+  another name joins. The names `.`, `..`, `x/../y` and `a\..\b` are refused likewise. Such names
+  will be rare. `CORP\conv1` works, and so does any other slash that I tried, if it's sent as `%2F`,
+  which README.md doesn't mention.
+
+### For the owner to decide
+These follow the rules as they're written, but could hurt.
+1. **A broken worker that dies before it reports is never suspended, and makes good records stuck.**
+   A job had 20,000 good records and `lease_seconds` 1. Ann and Bo alone took 3 seconds and 20 claims.
+   Then Cy joined, asking for work every 20 ms and never reporting, like a worker that crashes and is
+   restarted. The job took 33 seconds, Ann and Bo needed 265 claims, and up to 26 good records were
+   `stuck` at once. The list of workers showed Cy with `done`, `failures` and `streak` all 0. Only the
+   log and `last_worker` point to her, and README.md's steps for a stuck record don't mention
+   suspending a worker. Should the list count each worker's lapses?
+2. **Restoring a backup can give two workers the same records.** README.md says to back up, but not
+   how to restore. I copied the data while Ann held 0 to 100. She then split at 50, and Bo got 50 to
+   100. After I restored the copy, Ann's next report was told `end` 100, while Bo's lease still ran.
+   He only learned of it from `claim_gone`. Should README.md say to stop the workers first?
+3. **A rerun that names a set-aside key twice is told that it isn't set aside.** `["S-1","S-1"]` gets
+   409 "keys[1] isn't set aside.", and S-1 stays set aside. A test expects that refusal, but its words
+   could make an operator think that the record had been rerun already.
