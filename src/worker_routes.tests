@@ -311,6 +311,56 @@ test "a failure of a rerun record doesn't suspend a worker that's already past m
   })
 }
 
+test "a worker that only confirms another's failures isn't suspended, and the job finishes" {
+  with_server(() => {
+    start_job(6, stretch_size: 2, max_streak: 2)
+    for bad in [1, 3, 5] {
+      _ = hold("ann", "{bad - 1}..{bad + 1}").fail_batch(bad, bad + 1)
+    }
+
+    for bad in [1, 3, 5] { _ = hold("bo", "{bad}..{bad + 1}").fail_batch(bad, bad + 1) }
+
+    job = operator().get("/jobs/j")
+    expect job.json_at("is_finished") == "true" and job.int_at("suspended") == 0
+    expect counts() == "0 waiting, 0 claimed, 3 done, 3 set aside"
+    expect standing("bo") == "0 done, 3 failed, streak 0, 3 set aside"
+  })
+}
+
+test "a second failure leaves a streak as it was, but not one after a failure that wasn't held" {
+  with_server(() => {
+    start_job(4, stretch_size: 1, max_streak: 2)
+    for name in ["ann", "bo"] { _ = hold(name, "0..1").fail_batch(0, 1) }
+    expect standing("bo") == "0 done, 1 failed, streak 0, 1 set aside"
+
+    for name in ["bo", "ann"] { _ = hold(name, "1..2").fail_batch(1, 2) }
+    for name in ["ann", "bo"] {
+      expect standing(name) == "0 done, 2 failed, streak 1, 2 set aside"
+    }
+
+    for name in ["ann", "bo"] {
+      _ = hold(name, "2..3").fail_batch(2, 3)
+      expect standing(name) == "0 done, 3 failed, streak 2, 2 set aside, suspended"
+    }
+
+    expect record(2) == "waiting"
+    expect counts() == "2 waiting, 0 claimed, 0 done, 2 set aside"
+    expect operator().get("/jobs/j").int_at("suspended") == 2
+  })
+}
+
+test "a failure after a suspended worker's doesn't add to a streak either" {
+  with_server(() => {
+    start_job(1)
+    _ = hold("ann", "0..1").fail_batch(0, 1)
+    _ = order("suspend", "ann")
+    _ = set_max_streak(1)
+    _ = hold("bo", "0..1").fail_batch(0, 1)
+    expect record(0) == "waiting bo"
+    expect standing("bo") == "0 done, 1 failed, streak 0, 0 set aside"
+  })
+}
+
 test "with a max_streak of 1, a report that finishes records and then fails suspends" {
   with_server(() => {
     start_job(2, max_streak: 1)
