@@ -216,6 +216,15 @@ fn take_report(edit state: State, tx: Tx, report: Report) -> Remaining {
     }
   }
 
+  // Failing on a record that already has another worker's failure says nothing about a worker.
+  claim if succeeds and report.news is :failure(_) {
+    every own_claim(_, _, _) returned held {
+      if held.stretch.first_failure is some(first) and first.worker != tx.user_id {
+        state.roster.has_same_streaks(old state.roster)
+      }
+    }
+  }
+
   Claim { job, stretch } = own_claim(state, tx, report.claim_id)
   expires_at = state.job(job).renewed_end(stretch.lease(), tx.now)
 

@@ -157,7 +157,11 @@ fn Model.fail_batch(edit self, index: Int, done: Int, size: Int) {
   @settle(index, done_to, done_to)
   edit worker = @workers[hold.held.worker]
   worker.failures += 1
-  if not @records[done_to..done_to + size].any(record => record.was_rerun) {
+  is_doubtful = @records[done_to..done_to + size].any(record => {
+    record.was_rerun or record.failed_on.any(name => name != hold.held.worker)
+  })
+
+  if not is_doubtful {
     worker.streak += 1
     if @max_streak != 0 and worker.streak >= @max_streak { worker.is_suspended = true }
   }

@@ -117,3 +117,15 @@ pub spec fn Roster.keeps_suspensions(self, before: Roster) -> Bool {
     if before.has_suspended(job, worker) { @has_suspended(job, worker) }
   }
 }
+
+// Whether each worker has the streak that it had `before`, and is suspended just if it was then.
+pub spec fn Roster.has_same_streaks(self, before: Roster) -> Bool {
+  every job: Text, worker: Text {
+    @standing_of(job, worker).streak == before.standing_of(job, worker).streak
+      and @has_suspended(job, worker) == before.has_suspended(job, worker)
+  }
+}
+
+spec fn Roster.standing_of(self, job: Str, worker: Str) -> Standing {
+  @standings.row((job, worker)) else Standing {}
+}

@@ -451,3 +451,24 @@ test "a long run of bad records suspends every worker, and the job waits for the
     expect counts() == "0 waiting, 0 claimed, 20 done, 20 set aside"
   })
 }
+
+type Offset = Int where 0 <= it < 5
+type Turns = Int where 0 <= it <= 70
+
+// Each ten records have a bad one among their first five. Halving a claim down to it takes too few
+// failures in a row to suspend a worker.
+test "scattered bad records suspend no healthy worker, however late the second one joins" (
+  offsets: [Offset; 10],
+  head_start: Turns,
+) {
+  set_time_limit(5m)
+  bad = List.filled_by(offsets.size, i => 10 * i + offsets[i])
+  with_server(() => {
+    start_job(100, stretch_size: 4, max_streak: 5)
+    for _ in 0..head_start { _ = try_a_claim("ann", bad) }
+    while try_a_claim("bo", bad) {}
+    while try_a_claim("ann", bad) {}
+    expect operator().get("/jobs/j").int_at("suspended") == 0
+    expect counts() == "0 waiting, 0 claimed, 90 done, 10 set aside"
+  })
+}
