@@ -26,6 +26,7 @@
 11. A request to change settings changes just those that it names, in just its own job. A refused one
     changes nothing.
 12. That request itself changes no record's state, and suspends and resumes nobody.
+13. Failing on a record that already has another worker's failure never suspends a worker.
 
 ## Other rules
 - Each renewal of a lease runs for the longer of what its worker was told with the claim and the
@@ -61,6 +62,8 @@
 - Only a failure that adds to a streak can suspend. So after `max_streak` is lowered, a worker that's
   past it goes on until its next such failure. The records that a report finishes clear the streak
   before its failure is counted.
+- A failure that wasn't held against a record, such as a larger batch's or a suspended worker's, doesn't
+  keep the next one from adding to a streak.
 - Resuming a worker clears its streak, even if it isn't suspended.
 - A suspended worker's earlier failure stays on a waiting record until another takes its place, so it
   counts again if the worker is resumed first.

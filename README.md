@@ -105,13 +105,17 @@ For each worker of a job, `GET /jobs/:job/workers` shows:
 |-|-|
 | `name`, `is_suspended` | |
 | `done`, `failures` | How many records it has reported done, and how many failures it has reported |
-| `streak` | Its failures since it last finished a record or was resumed, leaving out those of records that have ever been rerun |
+| `streak` | Its failures since it last finished a record or was resumed, leaving out those of records that have ever been rerun, or that already had another worker's failure, even a suspended one's |
 | `set_aside` | How many records are now set aside with one of its failures |
 
 A failure that raises a streak to the job's `max_streak` or beyond suspends the worker, and 0 means
 never. Until you resume it, it gets no new claim in that job. It keeps the claims that it holds and
 its reports are accepted, but none of its failures can set a record aside. What's already set aside
 stays so.
+
+Confirming another worker's failure never suspends a worker, so one that joins late can work through
+any number of known bad records. The price is that two broken workers can confirm each other's
+failures, and so each may have nearly `max_streak` good records set aside before it's suspended.
 
 **A job is only sure to finish with two working workers that aren't suspended.** A long run of bad
 records looks just like broken workers, and may suspend them all. The job then waits for you, so
@@ -210,6 +214,7 @@ rules above.
   the other jobs, the records and the workers as they were. For an unknown job, it changes nothing.
   That a request with a bad value is refused, and changes nothing, is only tested.
 - A failure that suspends its worker sets no record aside.
+- A failure of a record that already has another worker's changes no streak, and suspends nobody.
 - Only the resume route ends a suspension, and just for the job and the worker that it was sent.
 - Any keys that a page adds are the ones that it sent, in order, starting at `from`.
 - Adding keys never puts one in a job twice, provided that the store's index finds every key, which
@@ -239,7 +244,7 @@ worker's name finds only its own records.
   telling its worker.
 - That a lapsed claim is taken back, that a rerun puts back every record that it should, and that a
   job finishes.
-- The lists, a worker's counts, and when its streak suspends it.
+- The lists, the rest of a worker's counts, and when its streak suspends it.
 - Surviving crashes.
 
 The tests compare the server with a model of each record and worker, and simulate races, crashes and

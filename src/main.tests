@@ -157,11 +157,11 @@ fn Model.fail_batch(edit self, index: Int, done: Int, size: Int) {
   @settle(index, done_to, done_to)
   edit worker = @workers[hold.held.worker]
   worker.failures += 1
-  is_doubtful = @records[done_to..done_to + size].any(record => {
+  is_excused = @records[done_to..done_to + size].any(record => {
     record.was_rerun or record.failed_on.any(name => name != hold.held.worker)
   })
 
-  if not is_doubtful {
+  if not is_excused {
     worker.streak += 1
     if @max_streak != 0 and worker.streak >= @max_streak { worker.is_suspended = true }
   }

@@ -9,7 +9,7 @@ pub data Standing {
   is_suspended: Bool = false,
   done: Size = 0,      // records that it has reported done
   failures: Size = 0,  // failed batches that it has reported
-  streak: Size = 0,    // its failures since it last finished a record or was resumed
+  streak: Size = 0,    // failures that it's blamed for since it finished a record or was resumed
 }
 
 data StandingIndexes { suspended: store.Index<Text> }  // by job
@@ -59,19 +59,19 @@ pub fn Roster.count_done(edit self, job: Str, worker: Str, records: Size) {
   @standings.put((job, worker), standing)
 }
 
-// If the record `was_rerun`, the operator's fix may be what's wrong, so the streak doesn't grow.
+// If the record itself is suspect, the failure says nothing of the worker, whose streak stays.
 pub fn Roster.count_failure(
   edit self,
   job: Str,
   worker: Str,
-  was_rerun: Bool,
+  is_record_suspect: Bool,
   max_streak: MaxStreak,
 ) {
   claim @keeps_suspensions(old self)
 
   var standing = @standing(job, worker)
   standing.failures += 1
-  if not was_rerun {
+  if not is_record_suspect {
     standing.streak += 1
     if max_streak > 0 and standing.streak >= max_streak { standing.is_suspended = true }
   }

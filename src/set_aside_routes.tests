@@ -77,19 +77,18 @@ test "a worker's rerun puts back what's set aside with its failures, and resumes
   with_server(() => {
     expect order("rerun", "bo").status() == 404
     start_job(2, stretch_size: 1, max_streak: 2)
-    for worker in ["ann", "bo"] { _ = hold(worker, "0..1").fail_batch(0, 1) }
-    for worker in ["cy", "bo"] { _ = hold(worker, "1..2").fail_batch(1, 2) }
-    expect record(0) == "set_aside ann bo" and record(1) == "waiting cy"
-    expect standing("ann") == "0 done, 1 failed, streak 1, 1 set aside"
+    for worker in ["bo", "ann"] { _ = hold(worker, "0..1").fail_batch(0, 1) }
+    for worker in ["bo", "cy"] { _ = hold(worker, "1..2").fail_batch(1, 2) }
+    expect record(0) == "set_aside bo ann" and record(1) == "waiting cy"
+    expect standing("ann") == "0 done, 1 failed, streak 0, 1 set aside"
     expect standing("bo") == "0 done, 2 failed, streak 2, 1 set aside, suspended"
     expect standing("cy") == "0 done, 1 failed, streak 1, 0 set aside"
 
     expect order("rerun", "bo").body == `{"rerun":1,"left":0}`
     expect record(0) == "waiting" and record(1) == "waiting cy"
     expect standing("bo") == "0 done, 2 failed, streak 2, 0 set aside, suspended"
-    for name in ["ann", "cy"] {
-      expect standing(name) == "0 done, 1 failed, streak 1, 0 set aside"
-    }
+    expect standing("ann") == "0 done, 1 failed, streak 0, 0 set aside"
+    expect standing("cy") == "0 done, 1 failed, streak 1, 0 set aside"
   })
 }
 

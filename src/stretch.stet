@@ -100,6 +100,12 @@ pub fn Stretch.is_stuck(self) -> Bool {
   @status is :waiting | :claimed(_) and @lone_lapses is some(lapsed) and lapsed.count >= 2
 }
 
+// Whether there's reason to blame the record, and not this worker, if it fails: another worker's
+// failure is held against it, or it has been rerun, and the operator's fix may be what's wrong.
+pub fn Stretch.is_suspect(self, worker: Str) -> Bool {
+  @was_rerun or (@first_failure is some(first) and first.worker != worker)
+}
+
 pub fn Stretch.lease(self) -> Lease {
   require @status is :claimed(_)
 

@@ -76,14 +76,12 @@ test "a record counts toward both of its workers' set_aside, just while it's set
     _ = hold("ann", "0..1").fail_batch(0, 1)
     expect standing("ann") == "0 done, 1 failed, streak 1, 0 set aside"
     _ = hold("bo", "0..1").fail_batch(0, 1)
-    for name in ["ann", "bo"] {
-      expect standing(name) == "0 done, 1 failed, streak 1, 1 set aside"
-    }
+    expect standing("ann") == "0 done, 1 failed, streak 1, 1 set aside"
+    expect standing("bo") == "0 done, 1 failed, streak 0, 1 set aside"
 
     _ = operator().post("/jobs/j/rerun", `{"keys":["k0"]}`)
-    for name in ["ann", "bo"] {
-      expect standing(name) == "0 done, 1 failed, streak 1, 0 set aside"
-    }
+    expect standing("ann") == "0 done, 1 failed, streak 1, 0 set aside"
+    expect standing("bo") == "0 done, 1 failed, streak 0, 0 set aside"
   })
 }
 
@@ -99,10 +97,8 @@ test "a failure of a record that has ever been rerun doesn't add to a streak" {
       wait(60s)
 
       _ = hold("bo", "0..1").fail_batch(0, 1)
-      for name in ["ann", "bo"] {
-        expect standing(name) == "0 done, {round} failed, streak 1, 1 set aside"
-      }
-
+      expect standing("ann") == "0 done, {round} failed, streak 1, 1 set aside"
+      expect standing("bo") == "0 done, {round} failed, streak 0, 1 set aside"
       expect operator().post("/jobs/j/rerun", `{"keys":["k0"]}`).status() == 204
     }
   })
@@ -423,8 +419,9 @@ test "broken workers spoil few records, and the steps in README.md leave just th
     work_until_idle(broken, bad)
     for worker in broken { expect standing(worker).ends_with("suspended") }
 
-    // A good record takes two failures of broken workers, and each has seven that can be held.
-    expect operator().get("/jobs/j").int_at("set_aside") <= bad.size + broken.size * 7 / 2
+    // A good record takes two broken workers, and each can be the first to fail on seven.
+    spoiled = if broken.size > 1 { broken.size * 7 } else { 0 }
+    expect operator().get("/jobs/j").int_at("set_aside") <= bad.size + spoiled
 
     for worker in broken {
       expect order("rerun", worker).int_at("left") == 0
@@ -438,7 +435,7 @@ test "broken workers spoil few records, and the steps in README.md leave just th
 }
 
 test "a long run of bad records suspends every worker, and the job waits for the operator" {
-  bad = List.filled_by(20, i => i)
+  bad = List.filled_by(30, i => i)
   with_server(() => {
     start_job(40, stretch_size: 1, max_streak: 8)
     work_until_idle([], bad)
@@ -448,7 +445,7 @@ test "a long run of bad records suspends every worker, and the job waits for the
     _ = set_max_streak(0)
     for worker in ["ann", "bo"] { _ = order("resume", worker) }
     work_until_idle([], bad)
-    expect counts() == "0 waiting, 0 claimed, 20 done, 20 set aside"
+    expect counts() == "0 waiting, 0 claimed, 10 done, 30 set aside"
   })
 }
 
