@@ -251,11 +251,46 @@ test "workers get the keys just as they were submitted, whatever their order and
     _ = operator().post("/jobs/j/start", "")
     power_loss()
     start([])
-    for (from, to) in [(0, 4), (4, 6), (6, 10), (10, keys.size)] {
+    for (from, to) in [(0, 4), (4, 8), (8, keys.size)] {
       answer = ask("ann")
       expect answer.int_at("start") == from and answer.int_at("end") == to
       expect json.decode<List<Text>>(answer.json_at("keys")) == keys[from..to]
     }
+  })
+}
+
+// Adds the keys from S-{from + 1} to S-{to} as one page.
+fn add_numbered(job: Str, from: Int, to: Int) {
+  page = json.object().put("from", from).put("keys", numbered(from, to)).finish()
+  expect operator().post("/jobs/{job}/keys", page).int_at("records") == to
+}
+
+fn numbered(from: Int, to: Int) -> List<Text> { List.filled_by(to - from, i => "S-{from + i + 1}") }
+
+test "a raised stretch_size gives claims that are larger than the pages of keys" {
+  with_server(() => {
+    _ = operator().post("/jobs", `{"name":"j","stretch_size":1000}`)
+    for from in 0..10_000 by 1_000 { add_numbered("j", from, from + 1_000) }
+    _ = operator().post("/jobs/j/start", "")
+    _ = hold("ann", "0..1000").progress(1_000)
+    expect set("stretch_size", 5_000).status() == 204
+    answer = ask("ann")
+    expect span(answer) == "1000..6000"
+    expect json.decode<List<Text>>(answer.json_at("keys")) == numbered(1_000, 6_000)
+    _ = hold("ann", "6000..10000")
+  })
+}
+
+test "pages are joined even across a restart, but a failed batch's halves stay apart" {
+  with_server(() => {
+    _ = operator().post("/jobs", `{"name":"j","stretch_size":4}`)
+    for (from, to) in [(0, 3), (3, 6)] { add_numbered("j", from, to) }
+    kill()
+    start([])
+    for (from, to) in [(6, 9), (9, 10)] { add_numbered("j", from, to) }
+    _ = operator().post("/jobs/j/start", "")
+    _ = hold("ann", "0..4").fail_batch(0, 4)
+    for expected in ["0..2", "2..4", "4..8", "8..10"] { _ = hold("ann", expected) }
   })
 }
 
