@@ -294,6 +294,59 @@ test "pages are joined even across a restart, but a failed batch's halves stay a
   })
 }
 
+type Few = Int where 1 <= it <= 6
+
+// What becomes of a claim. Ann has first finished one record of it, if it has more.
+type Outcome = finishes | fails_on_the_rest | gives_back_the_rest | goes_silent
+
+// At each turn the operator sets `stretch_size`, and Ann asks for work. Returns what she was told.
+fn claims_in(job: Str, turns: [(Few, Outcome)]) -> List<Text> {
+  _ = operator().post("/jobs/{job}/start", "")
+  var told = List<Text>()
+  for (size, outcome) in turns {
+    expect send_settings(job, json.object().put("stretch_size", size).finish()) == 204
+    answer = client("ann").post("/jobs/{job}/claims", "")
+    if answer.text_at("status") != "claimed" { break }
+
+    told.push("{span(answer)} {answer.json_at("keys")}")
+    held = scenes.Held { worker: "ann", id: answer.text_at("id") }
+    end = answer.int_at("end")
+    done_to = min(answer.int_at("start") + 1, end - 1)
+    match outcome {
+      :finishes => expect held.progress(end).status() == 200
+      :fails_on_the_rest => expect held.fail_batch(done_to, end).status() == 204
+      :gives_back_the_rest => expect held.split(done_to, done_to).status() == 200
+      :goes_silent => {
+        expect held.progress(done_to).status() == 200
+        wait(60s)
+      }
+    }
+  }
+
+  told
+}
+
+test "how a job's keys were divided into pages makes no difference to its claims" (
+  pages: [Few; 6],
+  turns: [(Few, Outcome); 12],
+) {
+  set_time_limit(5m)
+  with_server(() => {
+    for job in ["paged", "whole"] {
+      _ = operator().post("/jobs", json.object().put("name", job).finish())
+    }
+
+    var records = 0
+    for size in pages {
+      add_numbered("paged", records, records + size)
+      records += size
+    }
+
+    add_numbered("whole", 0, records)
+    expect claims_in("paged", turns) == claims_in("whole", turns)
+  })
+}
+
 test "of two pages sent at once for the same position, only one is added" {
   with_server(() => {
     _ = operator().post("/jobs", `{"name":"j"}`)

@@ -209,6 +209,9 @@ pub fn Ledger.append(edit self, job: Str, count: Size) {
   claim if (old self).is_whole() { @is_whole() }
   claim @record_count(job) == (old self).record_count(job) + count
 
+  // However a new job's records are added, they leave the ledger as if they had come all at once.
+  claim if (old self).is_whole() and (old self).is_untouched(job) { @is_untouched(job) }
+
   start = @size(job)
   @stretches.insert((job, start), Stretch { start, end: start + count, status: :waiting })
   @sizes.put(job, start + count)
@@ -256,6 +259,13 @@ pub spec fn Ledger.record_count(self, job: Str) -> Int { @sizes.row(job) else 0 
 
 pub spec fn Ledger.stretch_from(self, job: Str, start: Int) -> Stretch? {
   @stretches.row((job, start))
+}
+
+// Whether any records that a job has are one waiting stretch, with no history.
+spec fn Ledger.is_untouched(self, job: Str) -> Bool {
+  end = @record_count(job)
+  end == 0
+    or (@stretch_from(job, 0) is some(stretch) and stretch.end == end and stretch.is_untouched())
 }
 
 // Whether a stretch starts at this position, or the job ends there.

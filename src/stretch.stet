@@ -106,6 +106,11 @@ pub fn Stretch.is_suspect(self, worker: Str) -> Bool {
   @was_rerun or (@first_failure is some(first) and first.worker != worker)
 }
 
+// Whether it's waiting, with no failure, lapse or rerun to remember.
+pub fn Stretch.is_untouched(self) -> Bool {
+  self == Stretch { start: @start, end: @end, status: :waiting }
+}
+
 pub fn Stretch.lease(self) -> Lease {
   require @status is :claimed(_)
 
