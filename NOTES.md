@@ -27,13 +27,14 @@
     changes nothing.
 12. That request itself changes no record's state, and suspends and resumes nobody.
 13. Failing on a record that already has another worker's failure never suspends a worker.
+14. How a new job's keys were divided into pages makes no difference to its claims.
 
 ## Other rules
 - Each renewal of a lease runs for the longer of what its worker was told with the claim and the
   job's `lease_seconds` at that moment. A change of settings itself moves no lease's end. A claim
   that's older than changeable leases was told the `lease_seconds` that its job was created with.
 - A new `stretch_size` is for new claims. It resizes none that's held, and joins no stretches that
-  were halved or split.
+  were halved, split off or otherwise given back.
 - A new `slow_seconds` also judges the claims that are already held, from when each began. One that
   has been asked to split stays asked.
 - A setting that's sent as null gets 400.

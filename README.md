@@ -77,6 +77,9 @@ So that a retry can get the same reply, a claim's keys take at most 1,048,320 by
 as JSON, counting each one's quotes, escapes and comma. If `stretch_size` keys would take more, the
 claim has fewer records. Keys of up to 206 letters and digits come 5,000 to a claim.
 
+The pages that keys were submitted in make no difference to claims. The exception is keys that an
+earlier release stored, where a claim may still stop at the end of a page.
+
 While the server's memory (`STET_MEMORY`) is half full or its disk is nearly full, the store keeps
 no reply of over 2,000 bytes, and a retry of one gets 409 `already_done`. The worker should then
 find the claim in `GET /claims`, and give it back.
@@ -90,7 +93,7 @@ You needn't stop or restart any worker.
   length that it came with, since its worker counts on that, so you still wait out the old claims.
 - **`stretch_size`:** raise it if workers finish claims so fast that they're mostly asking for work.
   Lower it if a few workers hold everything while others wait, or a crash throws away too much. It
-  applies to new claims.
+  applies to new claims, but doesn't join up records that were halved, split off or given back.
 - **`slow_seconds`:** raise it if healthy claims keep being split, toward the time that one normally
   takes. Lower it if workers sit idle while a slow one plods on. It applies to held claims too.
 
@@ -217,6 +220,8 @@ rules above.
 - A failure of a record that already has another worker's changes no streak, and suspends nobody.
 - Only the resume route ends a suspension, and just for the job and the worker that it was sent.
 - Any keys that a page adds are the ones that it sent, in order, starting at `from`.
+- However many pages a new job's keys come in, they make one waiting stretch, and a page changes no
+  earlier record's state. That the claims are then the same as for one page is only tested.
 - Adding keys never puts one in a job twice, provided that the store's index finds every key, which
   is only tested. The store also checks for a duplicate on every change.
 - A token signs in as an operator only if it wasn't found among the workers'.

@@ -203,7 +203,8 @@ fn Ledger.next_with_lapses(self, job: Str, lapses: Int, worker: Str) -> Stretch?
   earlier.first()?.value() else later.first()?.value() else untried.first()?.value()
 }
 
-// Adds waiting records to the end of a job.
+// Adds waiting records to the end of a job. A claim never spans two stretches, so they lengthen the
+// last one, unless something has happened to it.
 pub fn Ledger.append(edit self, job: Str, count: Size) {
   require count > 0
   claim if (old self).is_whole() { @is_whole() }
@@ -212,9 +213,25 @@ pub fn Ledger.append(edit self, job: Str, count: Size) {
   // However a new job's records are added, they leave the ledger as if they had come all at once.
   claim if (old self).is_whole() and (old self).is_untouched(job) { @is_untouched(job) }
 
-  start = @size(job)
-  @stretches.insert((job, start), Stretch { start, end: start + count, status: :waiting })
-  @sizes.put(job, start + count)
+  // Nothing else happens to the records that were there, so the promises still cover every change.
+  claim if (old self).is_whole() {
+    every other: Text, start: Int {
+      @stretch_from(other, start) == (old self).stretch_from(other, start)
+        or (other == job
+          and @stretch_from(job, start)?.is_untouched() == true
+          and (old self).stretch_from(job, start)?.is_untouched() != false)
+    }
+  }
+
+  size = @size(job)
+  var start = size
+  if size > 0 {
+    last = @stretch_at(job, size - 1)
+    if last.is_untouched() { start = last.start }
+  }
+
+  @stretches.put((job, start), Stretch { start, end: size + count, status: :waiting })
+  @sizes.put(job, size + count)
 }
 
 // Puts pieces in a stretch's place. Only `State.replace` may call this.
