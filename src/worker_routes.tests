@@ -2,7 +2,7 @@ import tasks
 import server/scenarios { kill, start, wait }
 import ./main
 import ./scenes {
-  Held, ask, client, counts, hold, operator, order, record, set_max_streak, span, standing,
+  Held, ask, client, counts, hold, lapses, operator, order, record, set_max_streak, span, standing,
   start_job, token, with_server,
 }
 
@@ -56,7 +56,7 @@ test "a streak ends only when a record is finished, and a retried failure counts
   })
 }
 
-test "refused reports and lapses count for nothing" {
+test "refused reports and lapses add to no count of records or failures" {
   with_server(() => {
     start_job(8)
     _ = hold("ann", "0..8").fail_batch(2, 8)
@@ -67,6 +67,44 @@ test "refused reports and lapses count for nothing" {
     _ = ask("bo")
     expect ann.fail_batch(3, 4).status() == 404
     expect standing("ann") == "2 done, 1 failed, streak 1, 0 set aside"
+  })
+}
+
+test "a worker's lapses are counted once someone asks for work, and survive a resume and a crash" {
+  with_server(() => {
+    start_job(4, stretch_size: 2, lease_seconds: 1, max_streak: 1)
+    for expected in ["0..2", "2..4"] { _ = hold("cy", expected) }
+    wait(2s)
+    expect lapses() == "cy 0"
+
+    _ = hold("ann", "0..1")
+    for step in ["look", "resume", "rerun", "crash"] {
+      if step == "resume" { expect order(step, "cy").status() == 204 }
+      if step == "rerun" { expect order(step, "cy").status() == 200 }
+      if step == "crash" {
+        kill()
+        start([])
+      }
+
+      expect lapses() == "ann 0, cy 2"
+      expect standing("cy") == "0 done, 0 failed, streak 0, 0 set aside"
+    }
+  })
+}
+
+test "a lapse is counted once, in its own job, however many workers ask at the same time" {
+  with_server(() => {
+    start_job(4, stretch_size: 1)
+    _ = operator().post("/jobs", `{"name":"k"}`)
+    _ = operator().post("/jobs/k/keys", `{"from":0,"keys":["a"]}`)
+    _ = operator().post("/jobs/k/start", "")
+    expect span(client("cy").post("/jobs/k/claims", "")) == "0..1"
+    _ = hold("cy", "0..1")
+    wait(60s)
+
+    names = ["ann", "bo", "cy"]
+    _ = simulate(only: [], () => tasks.map_index(3, i => ask(names[i])))
+    expect lapses() == "ann 0, bo 0, cy 1" and lapses("k") == "cy 0"
   })
 }
 
