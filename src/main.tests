@@ -49,7 +49,14 @@ data Record {
 
 // `told` is the lease_seconds that came with the claim.
 data Hold { held: Held, start: Int, done_to: Int, end: Int, told: Int, lapses_at: Int }
-data Worker { is_suspended: Bool = false, done: Int = 0, failures: Int = 0, streak: Int = 0 }
+
+data Worker {
+  is_suspended: Bool = false,
+  done: Int = 0,
+  failures: Int = 0,
+  streak: Int = 0,
+  lapses: Int = 0,
+}
 
 data Model {
   records: List<Record> = List.filled(record_count, Record {}),
@@ -93,6 +100,7 @@ fn Model.ask_for_work(edit self, worker: Str) -> Bool {
     hold = copy @holds[index]
     if hold.done_to == hold.end or @seconds < hold.lapses_at { continue }
 
+    @workers[hold.held.worker].lapses += 1
     if hold.end == hold.start + 1 { @records[hold.start].silent_on.push(hold.held.worker) }
     @settle(index, hold.done_to, hold.done_to)
   }
@@ -299,6 +307,7 @@ fn Model.compare_workers(self) {
       .put("failures", worker.failures)
       .put("streak", worker.streak)
       .put("set_aside", @records.count(record => record.is_set_aside_by(name)))
+      .put("lapses", worker.lapses)
       .finish()
   })
 
