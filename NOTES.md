@@ -56,6 +56,8 @@
   A failure or a split keeps the count, and a rerun clears it. Older data starts from none.
 - A claim lapses only when some worker asks its job for work. Until then it counts as claimed, and a
   late report is accepted.
+- A worker's `lapses` counts just the claims that were taken back for silence, even while it's
+  suspended, and not one that's given back or reported on late.
 - A report can't go back on an earlier one: a lower `done_to` is refused.
 - A record that failed once and was then done still shows that failure.
 - A failed batch is one failure in its worker's counts, whatever its size. A suspended worker's

@@ -110,6 +110,7 @@ For each worker of a job, `GET /jobs/:job/workers` shows:
 | `done`, `failures` | How many records it has reported done, and how many failures it has reported |
 | `streak` | Its failures since it last finished a record or was resumed, leaving out those of records that have ever been rerun, or that already had another worker's failure, even a suspended one's |
 | `set_aside` | How many records are now set aside with one of its failures |
+| `lapses` | How many of its claims have lapsed, whatever their size. Resuming it or a rerun doesn't clear this |
 
 A failure that raises a streak to the job's `max_streak` or beyond suspends the worker, and 0 means
 never. Until you resume it, it gets no new claim in that job. It keeps the claims that it holds and
@@ -145,17 +146,32 @@ A job from before this setting has `max_streak` 0, and its workers' `done`, `fai
 count from the upgrade. Back up before upgrading. The first start reads every stretch, which took
 three seconds for half a million.
 
+## When a worker dies before it reports
+
+A worker that keeps claiming and never reports slows the job, and can make good records stuck. Lapses
+add to none of its other counts and never suspend it, so if a job is slow, look at `lapses` in
+`GET /jobs/:job/workers`. A claim lapses once its lease has run out and some worker asks for work.
+
+- **Suspend a worker by hand if its `lapses` keeps growing and its `done` doesn't,** while other
+  workers finish records. Resume it once it's mended.
+- If every worker's `lapses` grows, suspect a `lease_seconds` that's too short, or a stuck record,
+  which takes down healthy workers too.
+
+In data from an earlier release, `lapses` counts from the upgrade. Back up before upgrading.
+
 ## When a record is stuck
 
 A record is *stuck* once two claims of it alone have lapsed, until it's done or set aside. It's
 probably taking its workers down before they can report. Silence isn't failure, so it still counts as
 waiting or claimed, it's still offered, and its job won't finish until a worker reports on it.
 
-1. Get its `key` from `GET /jobs/:job/stuck`, and look in the log of its `last_worker` for what
+1. Look at `lapses` in `GET /jobs/:job/workers`. If one worker has nearly all of them, the record may
+   be good, so deal with that worker first, as above.
+2. Get its `key` from `GET /jobs/:job/stuck`, and look in the log of its `last_worker` for what
    happened. If that was a bad network or a restart, the next claim will finish the record.
-2. Otherwise fix the record or the converter, and restart any workers that are down. It needs no
+3. Otherwise fix the record or the converter, and restart any workers that are down. It needs no
    rerun, and leaves the list when a worker has done it.
-3. If you can't fix it yet, have your workers outlive the crash and report it, as below. Once it has
+4. If you can't fix it yet, have your workers outlive the crash and report it, as below. Once it has
    failed alone on two that aren't suspended, it's set aside and the job can finish.
 
 ## What a worker has to do
@@ -218,6 +234,7 @@ rules above.
   That a request with a bad value is refused, and changes nothing, is only tested.
 - A failure that suspends its worker sets no record aside.
 - A failure of a record that already has another worker's changes no streak, and suspends nobody.
+  Nor does taking back lapsed claims.
 - Only the resume route ends a suspension, and just for the job and the worker that it was sent.
 - Any keys that a page adds are the ones that it sent, in order, starting at `from`.
 - However many pages a new job's keys come in, they make one waiting stretch, and a page changes no

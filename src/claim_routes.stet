@@ -88,6 +88,9 @@ fn find_work(edit state: State, edit tx: Tx, name: Str) -> Answer {
 fn end_lapsed_claims(edit state: State, edit tx: Tx, name: Str) {
   claim state.has_same_records(old state)
 
+  // Silence adds to no streak, and suspends nobody.
+  claim state.roster.has_same_streaks(old state.roster)
+
   // The caller's own are never left for later, since they would count toward its limit.
   for held in state.ledger.claimed_by(name, tx.user_id) {
     _ = end_if_lapsed(edit state, edit tx, name, held)
@@ -101,12 +104,13 @@ fn end_lapsed_claims(edit state: State, edit tx: Tx, name: Str) {
 
 // Returns false if the claim's lease still lasts.
 fn end_if_lapsed(edit state: State, edit tx: Tx, name: Str, held: Stretch) -> Bool {
-  claim state.has_same_records(old state)
+  claim state.has_same_records(old state), state.roster.has_same_streaks(old state.roster)
 
   lease = held.lease()
   if tx.now < lease.expires_at { return false }
 
   state.replace(name, held, held.lapse(), tx)
+  state.roster.count_lapse(name, lease.worker)
   tx.log_after_commit("{lease.worker} went silent on {lease.done_to}..{held.end} of {name}")
   true
 }

@@ -10,6 +10,7 @@ pub data Standing {
   done: Size = 0,      // records that it has reported done
   failures: Size = 0,  // failed batches that it has reported
   streak: Size = 0,    // failures that it's blamed for since it finished a record or was resumed
+  lapses: Size = 0,    // its claims that have lapsed
 }
 
 data StandingIndexes { suspended: store.Index<Text> }  // by job
@@ -76,6 +77,14 @@ pub fn Roster.count_failure(
     if max_streak > 0 and standing.streak >= max_streak { standing.is_suspended = true }
   }
 
+  @standings.put((job, worker), standing)
+}
+
+pub fn Roster.count_lapse(edit self, job: Str, worker: Str) {
+  claim @has_same_streaks(old self)
+
+  var standing = @standing(job, worker)
+  standing.lapses += 1
   @standings.put((job, worker), standing)
 }
 

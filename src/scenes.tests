@@ -44,9 +44,11 @@ pub fn counts() -> Text {
 // Returns how many of each listed worker's claims in a job have lapsed, as in "ann 0, cy 2".
 pub fn lapses(job: Str = "j") -> Text {
   listed = operator().get("/jobs/{job}/workers")
-  List.filled_by(listed.int_at("workers.size"), i => {
-    "{listed.text_at("workers.{i}.name")} {listed.int_at("workers.{i}.lapses")}"
-  }).join(", ")
+  List
+    .filled_by(listed.int_at("workers.size"), i => {
+      "{listed.text_at("workers.{i}.name")} {listed.int_at("workers.{i}.lapses")}"
+    })
+    .join(", ")
 }
 
 // Describes a worker as the operator's list for "j" shows it.

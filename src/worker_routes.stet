@@ -23,6 +23,7 @@ data WorkerView is Json {
   failures: Int,
   streak: Int,
   set_aside: Int,
+  lapses: Int,
 }
 
 data WorkerPage is Json { workers: List<WorkerView>, next: Text? }
@@ -40,6 +41,7 @@ fn list(_: Operator, request: Request, job: Str, paging: Paging) -> WorkerPage {
         failures: standing.failures,
         streak: standing.streak,
         set_aside: state.ledger.count_set_aside_by(job, name),
+        lapses: standing.lapses,
       }
     })
 

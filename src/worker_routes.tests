@@ -299,7 +299,8 @@ test "a worker is suspended in one job when its streak there reaches max_streak"
       expect counts() == "8 waiting, 0 claimed, 0 done, 0 set aside"
       expect operator().get("/jobs/j").int_at("suspended") == 1
       expect operator().get("/jobs/j/workers").json_at("workers")
-        == `[{"name":"ann","is_suspended":true,"done":0,"failures":3,"streak":3,"set_aside":0}]`
+        == `[{"name":"ann","is_suspended":true,"done":0,"failures":3,"streak":3,"set_aside":0,`
+          + `"lapses":0}]`
       kill()
       start([])
     }
