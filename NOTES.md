@@ -1,15 +1,14 @@
 # Notes
 
 ## Open questions about the spec
-- **Should a lower `lease_seconds` reach the claims that workers already hold?** It doesn't. A worker
-  is told the length once, with its claim, and counts on it at each renewal, so a shorter lease would
-  break rule 2. Reaching them would take workers that read a new length from each report's reply.
+None.
 
 ## Rules that must always hold
 1. Every record is always in exactly one state: waiting, claimed, done or set aside.
 2. A split never hands over records that the first worker may still process. While its lease lasts,
    a worker loses only what it gives up itself, and a lease lasts as long as its worker was told, by
-   the server's clock.
+   the server's clock. A lower `lease_seconds` never shortens a held lease, and an operator can't end
+   one.
 3. A record is set aside only after failing alone on two different workers. It then stays set aside
    until an operator reruns it, by its key or by a worker that it failed on.
 4. A record is done only when the worker that holds it says so, and then it stays done.

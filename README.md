@@ -90,7 +90,8 @@ You needn't stop or restart any worker.
 - **`lease_seconds`:** raise it if the log says that healthy workers "went silent", until it's well
   over their longest gap between reports. Lower it if a dead worker's records sit idle too long.
   A higher value reaches a held claim at its next report. A lower one never takes a claim below the
-  length that it came with, since its worker counts on that, so you still wait out the old claims.
+  length that it came with, since its worker counts on that, and never shortens a held lease. Wait
+  those out, or [free a dead worker's claims](#freeing-a-dead-workers-claims).
 - **`stretch_size`:** raise it if workers finish claims so fast that they're mostly asking for work.
   Lower it if a few workers hold everything while others wait, or a crash throws away too much. It
   applies to new claims, but doesn't join up records that were halved, split off or given back.
@@ -99,6 +100,33 @@ You needn't stop or restart any worker.
 
 Back up before upgrading to a release that can change these. The earlier one refuses the data once a
 claim has been made or `lease_seconds` has been set.
+
+## Freeing a dead worker's claims
+
+The server can't know that a worker is dead, so its leases stand, even if you lower `lease_seconds` or
+suspend it. An operator's token can't end them. If they're too long to wait out:
+
+1. **Make sure that the worker has stopped,** in every process that has its token, and that nothing
+   will restart it meanwhile. If it's still converting, two workers may convert the same records.
+2. Give back its claims, in every job, **with its own token.** This needs curl and jq, and works
+   even if the worker is suspended. Put your own address and its token in the first two lines:
+
+```sh
+server=127.0.0.1:8080
+token=ann-0123456789abcdef
+
+as_worker() {  # a path, and a body for a POST
+  curl -sS -w '\n' -H "authorization: Bearer $token" "$server$1" ${2:+--json "$2"}
+}
+
+as_worker /claims | jq -r '.claims[] | "\(.id) \(.done_to)"' | while read -r id done_to; do
+  as_worker "/claims/$id/split" "{\"done_to\":$done_to,\"at\":$done_to}"
+done
+as_worker /claims
+```
+
+The last line should print `{"claims":[]}`. What the worker had reported stays done, and the rest
+goes to whoever asks next. That counts as neither a failure nor a lapse.
 
 ## When workers are suspended
 
@@ -270,5 +298,6 @@ worker's name finds only its own records.
 - Surviving crashes.
 
 The tests compare the server with a model of each record and worker, and simulate races, crashes and
-disk faults. The scripts in test/ run the built server through a large job, the largest requests and
-a broken worker. Opening an earlier release's data was only tried by hand.
+disk faults. The scripts in test/ run the built server through a large job, the largest requests, a
+broken worker and the commands above that free a dead one's claims. Opening an earlier release's
+data was only tried by hand.

@@ -1,6 +1,5 @@
 #!/usr/bin/env python3
 """Frees a dead worker's long claims with the very commands that README.md gives."""
-import re
 import subprocess
 import time
 from pathlib import Path
@@ -14,9 +13,8 @@ def follow_readme():
     """Runs that section's commands, which have Ann's token, and returns their last line."""
     readme = (Path(__file__).resolve().parent.parent / "README.md").read_text()
     assert HEADING in readme, "README.md doesn't say how to free a dead worker's claims"
-    section = readme.split(HEADING)[1].split("\n## ")[0]
-    commands = "\n".join(re.findall(r"^ {4}(.*)", section, re.MULTILINE))
-    commands = commands.replace(":8080", f":{PORT}")
+    block = readme.split(HEADING)[1].split("```sh\n")[1].split("```")[0]
+    commands = block.replace(":8080", f":{PORT}")
     ran = subprocess.run(["sh", "-ec", commands], stdout=subprocess.PIPE, text=True, check=True)
     return ran.stdout.splitlines()[-1]
 
