@@ -1,3 +1,4 @@
+import shlex
 import tasks
 import server/scenarios { kill, start, wait }
 import ./main
@@ -175,20 +176,45 @@ test "only a listed worker of a known job can be suspended or resumed" {
   })
 }
 
-test "a worker can be suspended and resumed whatever its name holds" {
-  name = "eu/west 1%é"
-  settings = [
-    "OPERATOR_TOKENS=olga:{token("olga")}",
-    "WORKER_TOKENS={json.object().put(token("ann"), name).finish()}",
-  ]
+// The setting that gives Ann's token to a worker with this name.
+fn only_worker(name: Str) -> Text {
+  "WORKER_TOKENS={json.object().put(token("ann"), name).finish()}"
+}
 
-  scenarios.run(main.main, settings: settings, () => {
+// Expects the server not to start with this worker, and to say so without touching its data.
+fn expect_refused(name: Str) {
+  server = scenarios.start_command(shlex.join([only_worker(name)]))
+  wait(10s)
+  expect server.exit_code() == 2
+  expect server.stderr().contains(name)
+  expect not (server.stdout() + server.stderr()).contains(token("ann"))
+}
+
+// Expects the server to start with this worker, and the operator's orders to reach it.
+fn expect_obeys(name: Str) {
+  start([only_worker(name)])
+  _ = hold("ann", "0..1")
+  expect order("suspend", name.percent_encode()).status() == 204
+  expect span(ask("ann")) == "wait"
+  expect order("resume", name.percent_encode()).status() == 204
+  _ = hold("ann", "1..2")
+  expect order("rerun", name.percent_encode()).status() == 200
+}
+
+test "the server doesn't start if a worker's name has . or .. as a part" {
+  name = each("./ann", ".", "..", "x/.", "x/../y", `a\..\b`)
+  settings = ["OPERATOR_TOKENS=olga:{token("olga")}", "PORT=8090", "DATA=data"]
+  scenarios.run(main.main, autostart: false, settings: settings, () => {
+    expect_refused(name)
+    expect scenarios.count_writes_containing("") == 0
+  })
+}
+
+test "a worker can be suspended, resumed and rerun whatever else its name holds" {
+  name = each("eu/west 1%é", ".ann", "a..b", "...", "site/conv1", `CORP\conv1`)
+  with_server(() => {
     start_job(2, stretch_size: 1)
-    _ = hold("ann", "0..1")
-    expect order("suspend", name.percent_encode()).status() == 204
-    expect span(ask("ann")) == "wait"
-    expect order("resume", name.percent_encode()).status() == 204
-    _ = hold("ann", "1..2")
+    expect_obeys(name)
   })
 }
 
