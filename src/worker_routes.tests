@@ -218,6 +218,50 @@ test "a worker can be suspended, resumed and rerun whatever else its name holds"
   })
 }
 
+// The library that reads the tokens refuses control characters, and a space at either end.
+type Printable = u8 where '!' <= it <= '~'
+type NamePart = dot | dots | escaped_dot | slash | backslash | accent | other(Printable)
+type NameParts = List<NamePart> where 1 <= it.size <= 5
+
+// The running server says whether a path can hold the name, so this doesn't repeat the rule.
+fn expect_starts_just_if_reachable(name: Str) {
+  is_reachable = order("rerun", name.percent_encode()).status() == 200
+  if is_reachable { return expect_obeys(name) }
+
+  kill()
+  expect_refused(name)
+}
+
+test "the server starts with a worker just if the operator's orders can name it" (
+  parts: NameParts,
+) {
+  name = parts
+    .map(part => match part {
+      :dot => "."
+      :dots => ".."
+      :escaped_dot => "%2e"
+      :slash => "/"
+      :backslash => "\\"
+      :accent => "é"
+      :other(byte) => "{Char(byte)}"
+    })
+    .join("")
+
+  with_server(() => {
+    start_job(2, stretch_size: 1)
+    expect_starts_just_if_reachable(name)
+  })
+}
+
+test "the same goes for a name with any character next to its dots" {
+  between = Char(u8(each(32..127)))
+  name = each("a{between}.", "..{between}a")
+  with_server(() => {
+    start_job(2, stretch_size: 1)
+    expect_starts_just_if_reachable(name)
+  })
+}
+
 test "a suspended worker's request ends lapsed claims, but asks nobody to split" {
   with_server(() => {
     start_job(10)
