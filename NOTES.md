@@ -1,7 +1,9 @@
 # Notes
 
 ## Open questions about the spec
-None.
+- **Is it right to refuse a worker named `a;.` or `..;a` too?** The owner's rule cuts a name only at
+  slashes and backslashes. But the HTTP library also cuts at semicolons, so nobody could resume such
+  a worker, which would break rule 15. The other way is to allow dot segments in every route's path.
 
 ## Rules that must always hold
 1. Every record is always in exactly one state: waiting, claimed, done or set aside.
@@ -27,6 +29,7 @@ None.
 12. That request itself changes no record's state, and suspends and resumes nobody.
 13. Failing on a record that already has another worker's failure never suspends a worker.
 14. How a new job's keys were divided into pages makes no difference to its claims.
+15. An operator can suspend, resume and rerun by name any listed worker that can sign in.
 
 ## Other rules
 - Each renewal of a lease runs for the longer of what its worker was told with the claim and the
@@ -78,5 +81,9 @@ None.
 - A page of keys or a rerun is taken whole or not at all.
 - Keys are compared byte for byte, and needn't be sorted. Two jobs may have the same key.
 - A worker may hold 100 claims in a job, not counting any that have run out.
+- A refused worker's name is reported one at a time, and the server exits with 2. An operator's name
+  has no such limit.
+- A renamed worker is a new one. The old name stays listed, and suspended if it was, and its failures
+  count as another worker's.
 - An operator can't act as a worker, and a token that's in both lists is a worker's.
 - Every operator and worker may use every job. A job is never paused, renamed or removed.

@@ -16,6 +16,12 @@ Use long random tokens, and give each worker its own name. It listens on `HOST` 
 minute to submit, 140 MB of memory and 400 MB of disk. Random 36-byte keys took three minutes and
 740 MB of disk.
 
+A worker's name goes in paths, so the server won't start if one is `.` or `..`, or has such a part
+when cut at slashes, backslashes and semicolons. In a path, percent-encode the name, and send a slash
+as `%2F`. An earlier release's data may still mention such a name. Before you upgrade, stop that
+worker and [free its claims](#freeing-a-dead-workers-claims), since it can't sign in afterwards. Its
+set-aside records can still be rerun by key.
+
 **Don't set the server's clock forward while workers hold claims.** Leases go by that clock, so that
 ends them early, and two workers may then convert the same record at once.
 
@@ -288,6 +294,7 @@ worker's name finds only its own records.
 
 **Only tested:**
 - The rest of sign-in, and which role may call each route.
+- That the server starts only with workers that an operator can suspend, resume and rerun by name.
 - That valid requests and reports are accepted, and that a request for work can be retried.
 - Which records are handed out, and how many.
 - That a worker's finding no work starts the search for a claim to split, which one is picked, and

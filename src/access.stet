@@ -1,5 +1,6 @@
 // Who is calling. Operators and workers have tokens, which the server's settings list by name.
 import error
+import unix { Stderr }
 import server/auth
 import server/config
 import server/http
@@ -24,10 +25,29 @@ pub Worker is verbs.Caller<Text> {
 pub type Tokens { operators: config.Tokens, workers: config.Tokens }
 
 pub fn Tokens.from_settings() -> Tokens {
-  Tokens {
-    operators: config.tokens_from_env("OPERATOR_TOKENS"),
-    workers: config.tokens_from_env("WORKER_TOKENS"),
+  operators = config.tokens_from_env("OPERATOR_TOKENS")
+  workers = config.tokens_from_env("WORKER_TOKENS")
+  for name in workers.names() {
+    if has_dot_part(name) { fail refuse_name(name) }
   }
+
+  Tokens { operators, workers }
+}
+
+const part_separators = ascii_set(`/\;`)
+
+// An operator names a worker in a path, and the library refuses any path that has such a part.
+fn has_dot_part(name: Str) -> Bool {
+  name.split_in(part_separators).any(part => part == "." or part == "..")
+}
+
+fn refuse_name(name: Str) -> error.Error {
+  // The error itself would garble a backslash. The library allows no line break in a name.
+  _ = Stderr.write("error: rename the worker {name}\n")
+  config.invalid(
+    "WORKER_TOKENS",
+    "a name can't be . or .., or have such a part between slashes, backslashes or semicolons",
+  )
 }
 
 pub fn Tokens.sign_in(self, request: http.SignInRequest) -> auth.SignIn<Text> {

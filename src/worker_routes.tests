@@ -202,11 +202,24 @@ fn expect_obeys(name: Str) {
 }
 
 test "the server doesn't start if a worker's name has . or .. as a part" {
-  name = each("./ann", ".", "..", "x/.", "x/../y", `a\..\b`)
+  name = each("./ann", ".", "..", "x/.", "x/../y", `a\..\b`, "a;.", "..;a")
   settings = ["OPERATOR_TOKENS=olga:{token("olga")}", "PORT=8090", "DATA=data"]
   scenarios.run(main.main, autostart: false, settings: settings, () => {
     expect_refused(name)
     expect scenarios.count_writes_containing("") == 0
+  })
+}
+
+test "a refused name leaves the data as it was, and that opens once the worker is renamed" {
+  with_server(() => {
+    start_job(1)
+    ann = hold("ann", "0..1")
+    kill()
+    writes = scenarios.count_writes_containing("")
+    expect_refused("./ann")
+    expect writes > 0 and scenarios.count_writes_containing("") == writes
+    start([only_worker("ann")])
+    expect ann.progress(1).status() == 200
   })
 }
 
