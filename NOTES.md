@@ -67,8 +67,8 @@
 - Only a failure that adds to a streak can suspend. So after `max_streak` is lowered, a worker that's
   past it goes on until its next such failure. The records that a report finishes clear the streak
   before its failure is counted.
-- A failure that wasn't held against a record, such as a larger batch's or a suspended worker's, doesn't
-  keep the next one from adding to a streak.
+- A failure that wasn't held against a record, such as a larger batch's or a suspended worker's,
+  doesn't keep the next one from adding to a streak.
 - Resuming a worker clears its streak, even if it isn't suspended.
 - A suspended worker's earlier failure stays on a waiting record until another takes its place, so it
   counts again if the worker is resumed first.
@@ -81,8 +81,8 @@
 - A page of keys or a rerun is taken whole or not at all.
 - Keys are compared byte for byte, and needn't be sorted. Two jobs may have the same key.
 - A worker may hold 100 claims in a job, not counting any that have run out.
-- A refused worker's name is reported one at a time, and the server exits with 2. An operator's name
-  has no such limit.
+- If several workers' names have a `.` or `..` part, the server names only the first. It exits
+  with 2. An operator's name may have such a part.
 - A renamed worker is a new one. The old name stays listed, and suspended if it was, and its failures
   count as another worker's.
 - An operator can't act as a worker, and a token that's in both lists is a worker's.

@@ -248,8 +248,9 @@ fn take_report(edit state: State, tx: Tx, report: Report) -> Remaining {
       Remaining { done_to, end: at }
     }
     :failure(FailedBatch { done_to, failed_to, reason }) => {
-      // This comes first, since a failure that suspends its worker isn't held against the record.
       is_suspect = stretch.is_suspect(tx.user_id)
+
+      // This comes first, since a failure that suspends its worker isn't held against the record.
       state.roster.count_failure(job, tx.user_id, is_suspect, state.job(job).max_streak)
       suspended = Suspended {
         holder: state.roster.is_suspended(job, tx.user_id),

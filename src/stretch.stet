@@ -108,6 +108,9 @@ pub fn Stretch.is_suspect(self, worker: Str) -> Bool {
 
 // Whether it's waiting, with no failure, lapse or rerun to remember.
 pub fn Stretch.is_untouched(self) -> Bool {
+  claim if result { @status is :waiting and @first_failure is none }
+  claim if result { @lone_lapses is none and not @was_rerun }
+
   self == Stretch { start: @start, end: @end, status: :waiting }
 }
 
