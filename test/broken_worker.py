@@ -6,7 +6,7 @@ The reasons add up to more than the server's memory, as they would in a job of m
 import os
 from concurrent.futures import ThreadPoolExecutor
 
-from harness import Client, start_server, submit
+from harness import Client, running_server, submit
 
 RECORDS = 17_000
 MEMORY = "64M"
@@ -27,13 +27,9 @@ def convert_everything(_):
         bo.post(f"/claims/{claim['id']}/progress", {"done_to": claim["end"]})
 
 
-server = start_server(STET_MEMORY=MEMORY)
-try:
+with running_server(STET_MEMORY=MEMORY):
     submit("big", RECORDS, stretch_size=1, max_streak=0)
     for work in [fail_everything, convert_everything]:
         with ThreadPoolExecutor(THREADS) as pool:
             list(pool.map(work, range(THREADS)))
     assert Client("olga").get("/jobs/big")["done"] == RECORDS
-finally:
-    server.kill()
-    server.wait()

@@ -8,7 +8,7 @@ import sys
 import time
 from concurrent.futures import ThreadPoolExecutor
 
-from harness import PAGE, WORKERS, Client, key_at, start_server, submit
+from harness import PAGE, WORKERS, Client, key_at, running_server, submit
 
 RECORDS = int(sys.argv[1]) if len(sys.argv) > 1 else 500_000
 
@@ -104,21 +104,21 @@ def send_largest_requests():
     assert operator.get("/jobs/wide")["waiting"] == PAGE
 
 
+def print_time(what, began):
+    print(f"{what}: {time.monotonic() - began:.1f} s", flush=True)
+
+
 def timed(step):
     began = time.monotonic()
-    result = step()
-    print(f"{step.__name__}: {time.monotonic() - began:.1f} s", flush=True)
-    return result
+    step()
+    print_time(step.__name__, began)
 
 
-server = start_server()
-try:
+with running_server():
     timed(submit_large_job)
-    server.kill()
-    server.wait()
-    server = timed(start_server)
+
+killed_at = time.monotonic()
+with running_server():
+    print_time("restart", killed_at)
     timed(run_large_job)
     timed(send_largest_requests)
-finally:
-    server.kill()
-    server.wait()

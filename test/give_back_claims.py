@@ -4,7 +4,7 @@ import subprocess
 import time
 from pathlib import Path
 
-from harness import PORT, Client, start_server, submit
+from harness import PORT, Client, running_server, submit
 
 HEADING = "## Freeing a dead worker's claims\n"
 
@@ -54,11 +54,7 @@ def free_the_most_claims_of_a_suspended_worker():
         assert (shown["waiting"], shown["claimed"], shown["done"]) == (200, 2, 0)
 
 
-server = start_server()
-try:
+with running_server():
     operator, ann, bo = Client("olga"), Client("ann"), Client("bo")
     free_a_mistaken_lease()
     free_the_most_claims_of_a_suspended_worker()
-finally:
-    server.kill()
-    server.wait()

@@ -3,6 +3,7 @@ import http.client
 import json
 import os
 import subprocess
+from contextlib import contextmanager
 
 PAGE = 5_000
 WORKERS = ["ann", "bo", "cy", "slow"]
@@ -32,7 +33,9 @@ class Client:
         return self.call("POST", path, body)
 
 
-def start_server(**more_settings):
+@contextmanager
+def running_server(**more_settings):
+    """Starts the server, and kills it when the block ends. The next one finds its data."""
     settings = more_settings | {
         "DATA": "data",
         "OPERATOR_TOKENS": f"olga:{token('olga')}",
@@ -41,8 +44,12 @@ def start_server(**more_settings):
     server = subprocess.Popen(
         [os.environ["PROGRAM"]], env=os.environ | settings,
         stdout=subprocess.PIPE, stderr=open("server.log", "a"))
-    assert server.stdout.readline().startswith(b"ready"), open("server.log").read()
-    return server
+    try:
+        assert server.stdout.readline().startswith(b"ready"), open("server.log").read()
+        yield
+    finally:
+        server.kill()
+        server.wait()
 
 
 def key_at(position):

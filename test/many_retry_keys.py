@@ -3,7 +3,7 @@
 import uuid
 from concurrent.futures import ThreadPoolExecutor
 
-from harness import Client, start_server, submit
+from harness import Client, running_server, submit
 
 RECORDS = 101_000  # past the 100,000 keys a day that the store allows a caller by default
 THREADS = 16
@@ -21,8 +21,7 @@ def work(_):
             post_with_key(f"/claims/{claim['id']}/progress", {"done_to": position + 1})
 
 
-server = start_server()
-try:
+with running_server():
     submit("big", RECORDS, lease_seconds=600)
     with ThreadPoolExecutor(THREADS) as pool:
         list(pool.map(work, range(THREADS)))
@@ -33,6 +32,3 @@ try:
     ann = Client("ann")
     ann.headers["idempotency-key"] = "last"
     assert ann.post("/jobs/small/claims") == ann.post("/jobs/small/claims")
-finally:
-    server.kill()
-    server.wait()

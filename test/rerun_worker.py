@@ -3,7 +3,7 @@
 import time
 from concurrent.futures import ThreadPoolExecutor
 
-from harness import PAGE, Client, start_server, submit
+from harness import PAGE, Client, running_server, submit
 
 THREADS = 8
 
@@ -25,8 +25,7 @@ def set_aside():
     return [record["position"] for record in operator.get("/jobs/big/set-aside")["records"]]
 
 
-server = start_server()
-try:
+with running_server():
     submit("big", PAGE + 2, stretch_size=1, max_streak=0)
     for name, count in [("ann", PAGE + 1), ("bo", PAGE + 2), ("cy", 1)]:
         fail_records(name, count)
@@ -45,6 +44,3 @@ try:
     for name in ["ann", "zed"]:
         assert operator.post(f"/jobs/big/workers/{name}/rerun") == {"rerun": 0, "left": 0}
     assert set_aside() == [PAGE + 1]
-finally:
-    server.kill()
-    server.wait()
