@@ -1,7 +1,8 @@
 import tasks
 import server/scenarios { Reply, kill, move_clock, power_loss, start, wait }
 import ./scenes {
-  Held, ask, client, counts, hold, operator, set, span, start_job, submit, with_server,
+  Held, add_page, ask, client, counts, create_job, hold, numbered, operator, set, span, start_job,
+  start_with, with_server,
 }
 
 with scenarios
@@ -9,7 +10,8 @@ with scenarios
 test "once a job has started, workers get its stretches in order" {
   with_server(() => {
     expect ask("ann").status() == 404
-    submit(5, stretch_size: 3)
+    create_job(stretch_size: 3)
+    expect add_page(0, numbered(0, 5)).status() == 200
     expect span(ask("ann")) == "wait"
     expect operator().post("/jobs/j/start", "").status() == 204
     expect ask("ann").json_at("keys") == `["k0","k1","k2"]`
@@ -30,7 +32,8 @@ test "workers that ask at the same time get different records" {
 
 test "an operator can't claim, and a worker can't act as an operator" {
   with_server(() => {
-    submit(1)
+    create_job()
+    expect add_page(0, ["k0"]).status() == 200
     expect ask("olga").status() == 403
     expect client("ann").post("/jobs", `{"name":"k"}`).status() == 403
     expect client("ann").post("/jobs/j/keys", `{"from":1,"keys":["a"]}`).status() == 403
@@ -161,9 +164,7 @@ test "an idle worker gets the end of a slow claim, from the point that its owner
 
 test "a claim isn't slow until it has lasted its job's slow_seconds" {
   with_server(() => {
-    _ = operator().post("/jobs", `{"name":"j","slow_seconds":30}`)
-    _ = operator().post("/jobs/j/keys", `{"from":0,"keys":["a","b"]}`)
-    _ = operator().post("/jobs/j/start", "")
+    start_job(2, slow_seconds: 30)
     ann = hold("ann", "0..2")
     wait(29s)
     _ = ask("bo")
@@ -414,11 +415,10 @@ test "when a change of settings races requests for work, each claim lasts as its
 test "each job's claims have that job's lease" {
   with_server(() => {
     start_job(1, lease_seconds: 600)
-    _ = operator().post("/jobs", `{"name":"k","lease_seconds":5}`)
-    _ = operator().post("/jobs/k/keys", `{"from":0,"keys":["a"]}`)
-    _ = operator().post("/jobs/k/start", "")
+    create_job("k", lease_seconds: 5)
+    start_with(["a"], "k")
     long = hold("ann", "0..1")
-    short = client("ann").post("/jobs/k/claims", "")
+    short = ask("ann", "k")
     expect short.int_at("lease_seconds") == 5 and short.json_at("keys") == `["a"]`
     listed = client("ann").get("/claims")
     expect listed.text_at("claims.0.job") == "j" and listed.text_at("claims.1.job") == "k"
@@ -426,7 +426,7 @@ test "each job's claims have that job's lease" {
     expect Held { worker: "ann", id: short.text_at("id") }.progress(0).status() == 200
 
     wait(5s)
-    expect span(client("bo").post("/jobs/k/claims", "")) == "0..1"
+    _ = hold("bo", "0..1", "k")
     expect span(ask("bo")) == "wait"
   })
 }
@@ -511,11 +511,9 @@ test "silence neither counts as a failure nor clears one" {
 test "a worker's limit counts neither another job's claims nor those that have run out" {
   with_server(() => {
     start_job(100, stretch_size: 1)
-    _ = operator().post("/jobs", `{"name":"k"}`)
-    _ = operator().post("/jobs/k/keys", `{"from":0,"keys":["a"]}`)
-    _ = operator().post("/jobs/k/start", "")
+    start_job(1, job: "k")
     for _ in 0..100 { expect ask("ann").status() == 200 }
-    expect span(client("ann").post("/jobs/k/claims", "")) == "0..1"
+    _ = hold("ann", "0..1", "k")
     wait(60s)
     _ = hold("ann", "0..1")
   })
@@ -611,9 +609,8 @@ test "workers that crash while they hold other claims set aside only the bad rec
 // Gives one page of keys to a job with the largest stretches. Ann sends every request for work
 // twice, and then finishes the claim. Returns her claims, which have every key once, in order.
 fn claim_with_retries(keys: [Text]) -> List<Reply> {
-  _ = operator().post("/jobs", `{"name":"j","stretch_size":5000}`)
-  _ = operator().post("/jobs/j/keys", json.object().put("from", 0).put("keys", keys).finish())
-  _ = operator().post("/jobs/j/start", "")
+  create_job(stretch_size: 5_000)
+  start_with(keys)
 
   var claims = List<Reply>(), done_to = 0
   while done_to < keys.size {

@@ -4,7 +4,7 @@ import server/access_test { Customer }
 import server/request_search
 import server/scenarios { Reply }
 import ./scenes {
-  ask, client, counts, hold, operator, order, span, standing, start_job, with_server,
+  ask, client, counts, create_job, hold, operator, order, span, standing, start_job, with_server,
 }
 
 with scenarios
@@ -16,7 +16,7 @@ fn post_once(name: Str, path: Str, body: Str) -> Reply {
 
 test "whatever fails, a retried page of keys is added once" {
   with_server(() => {
-    _ = operator().post("/jobs", `{"name":"j"}`)
+    create_job()
     page = `{"from":0,"keys":["a","b"]}`
     _ = simulate(() => post_once("olga", "/jobs/j/keys", page))
     expect post_once("olga", "/jobs/j/keys", page).int_at("records") == 2
@@ -26,16 +26,11 @@ test "whatever fails, a retried page of keys is added once" {
   })
 }
 
-// The lease is long enough to outlast any outage that's simulated.
-fn start_patient_job() {
-  _ = operator().post("/jobs", `{"name":"j","stretch_size":4,"lease_seconds":86400}`)
-  _ = operator().post("/jobs/j/keys", `{"from":0,"keys":["a","b","c","d"]}`)
-  _ = operator().post("/jobs/j/start", "")
-}
+const patient = 86_400  // A lease this long outlasts any outage that's simulated.
 
 test "whatever fails, two workers are never given the same records" {
   with_server(() => {
-    start_patient_job()
+    start_job(4, stretch_size: 4, lease_seconds: patient)
     names = ["ann", "bo"]
     firsts = simulate(() => tasks.map_index(2, i => post_once(names[i], "/jobs/j/claims", "")))
     retries = names.map(name => post_once(name, "/jobs/j/claims", ""))
@@ -48,7 +43,7 @@ test "whatever fails, two workers are never given the same records" {
 
 test "whatever fails, a split is saved whole or not at all, and is kept once it's confirmed" {
   with_server(() => {
-    start_patient_job()
+    start_job(4, stretch_size: 4, lease_seconds: patient)
     ann = hold("ann", "0..4")
     reply = simulate(() => ann.split(1, 3))
     split = "1 waiting, 2 claimed, 1 done, 0 set aside"
@@ -61,7 +56,7 @@ test "whatever fails, a split is saved whole or not at all, and is kept once it'
 
 test "whatever fails, one worker's retried failure doesn't set a record aside" {
   with_server(() => {
-    start_patient_job()
+    start_job(4, stretch_size: 4, lease_seconds: patient)
     path = "/claims/{hold("ann", "0..4").id}/failure"
     batch = `{"done_to":3,"failed_to":4,"reason":"crash"}`
     _ = simulate(() => post_once("ann", path, batch))
@@ -75,7 +70,7 @@ test "whatever fails, one worker's retried failure doesn't set a record aside" {
 
 test "whatever fails, a worker's retried rerun says what it put back" {
   with_server(() => {
-    start_patient_job()
+    start_job(4, stretch_size: 4, lease_seconds: patient)
     _ = hold("ann", "0..4").fail_batch(3, 4)
     _ = hold("bo", "3..4").fail_batch(3, 4)
     _ = simulate(() => post_once("olga", "/jobs/j/workers/bo/rerun", ""))
@@ -86,7 +81,7 @@ test "whatever fails, a worker's retried rerun says what it put back" {
 
 test "whatever fails, new settings are saved together or not at all, and are kept once confirmed" {
   with_server(() => {
-    start_patient_job()
+    start_job(4, stretch_size: 4, lease_seconds: patient)
     body = `{"stretch_size":2,"lease_seconds":30}`
     reply = simulate(() => operator().post("/jobs/j/settings", body))
     answer = ask("ann")

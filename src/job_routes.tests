@@ -1,6 +1,9 @@
 import tasks
 import server/scenarios { anonymous, kill, power_loss, start, wait }
-import ./scenes { ask, client, hold, operator, order, set, set_max_streak, span, with_server }
+import ./scenes {
+  add_page, ask, client, create_job, hold, numbered, operator, order, set, set_max_streak, span,
+  with_server,
+}
 import ./stretch
 
 with scenarios
@@ -47,7 +50,7 @@ test "a job has the settings that it was given, or else the defaults" {
 test "max_streak can be changed within its range" {
   with_server(() => {
     expect set_max_streak(1).status() == 404
-    _ = operator().post("/jobs", `{"name":"j"}`)
+    create_job()
     for streak in [0, 1_000_000] { expect set_max_streak(streak).status() == 204 }
     for streak in [-1, 1_000_001] { expect set_max_streak(streak).status() == 400 }
     expect operator().post("/jobs/j/settings", `{}`).status() == 400
@@ -64,9 +67,7 @@ fn send_settings(job: Str, body: Str) -> Int {
 
 test "a request changes just the settings that it names, in its own job, and they survive a crash" {
   with_server(() => {
-    for name in ["a", "b"] {
-      _ = operator().post("/jobs", json.object().put("name", name).finish())
-    }
+    for job in ["a", "b"] { create_job(job) }
 
     all = `{"stretch_size":7,"lease_seconds":86400,"slow_seconds":3,"max_streak":0}`
     for body in [all, `{"slow_seconds":4}`, `{"slow_seconds":4}`] {
@@ -91,7 +92,8 @@ test "each setting can be changed alone, within the limits of a new job and no f
   with_server(() => {
     name = setting_names[index]
     expect set(name, lowest).status() == 404
-    scenes.submit(1, stretch_size: 3, lease_seconds: 4, slow_seconds: 5, max_streak: 6)
+    create_job(stretch_size: 3, lease_seconds: 4, slow_seconds: 5, max_streak: 6)
+    expect add_page(0, ["k0"]).status() == 200
     var expected: List<Int> = [3, 4, 5, 6]
     for (valid, invalid) in [(lowest, lowest - 1), (highest, highest + 1)] {
       expect set(name, valid).status() == 204 and set(name, invalid).status() == 400
@@ -103,7 +105,7 @@ test "each setting can be changed alone, within the limits of a new job and no f
 
 test "a refused request changes no setting" {
   with_server(() => {
-    _ = operator().post("/jobs", `{"name":"j"}`)
+    create_job()
     refused = [
       `{}`,
       `{"name":"other"}`,
@@ -222,30 +224,27 @@ test "a stranger can't create a job" {
   })
 }
 
-fn add_page(body: Str) -> scenarios.Reply { operator().post("/jobs/j/keys", body) }
-
 test "keys come in pages, and a page out of turn or with a duplicate adds nothing" {
   with_server(() => {
-    expect add_page(`{"from":0,"keys":["a"]}`).status() == 404
-    _ = operator().post("/jobs", `{"name":"j"}`)
-    expect add_page(`{"from":0,"keys":["b","a"]}`).int_at("records") == 2
-    expect add_page(`{"from":0,"keys":["c"]}`).text_at("error") == "wrong_position"
-    expect add_page(`{"from":3,"keys":["c"]}`).text_at("error") == "wrong_position"
-    expect add_page(`{"from":2,"keys":["c","a"]}`).text_at("error") == "duplicate_key"
-    expect add_page(`{"from":2,"keys":["c","c"]}`).text_at("error") == "duplicate_key"
-    expect add_page(`{"from":2,"keys":[]}`).status() == 400
-    expect add_page(`{"from":2,"keys":[""]}`).status() == 400
-    expect add_page(`{"from":2,"keys":["c"]}`).int_at("records") == 3
+    expect add_page(0, ["a"]).status() == 404
+    create_job()
+    expect add_page(0, ["b", "a"]).int_at("records") == 2
+    expect add_page(0, ["c"]).text_at("error") == "wrong_position"
+    expect add_page(3, ["c"]).text_at("error") == "wrong_position"
+    expect add_page(2, ["c", "a"]).text_at("error") == "duplicate_key"
+    expect add_page(2, ["c", "c"]).text_at("error") == "duplicate_key"
+    expect add_page(2, []).status() == 400
+    expect add_page(2, [""]).status() == 400
+    expect add_page(2, ["c"]).int_at("records") == 3
   })
 }
 
 test "workers get the keys just as they were submitted, whatever their order and spelling" {
   keys: List<Text> = ["z", "10", "9", " a", "a ", "A", "a", "é", "e\u{301}", "\"\\", "a\u{0}"]
   with_server(() => {
-    _ = operator().post("/jobs", `{"name":"j","stretch_size":4}`)
+    create_job(stretch_size: 4)
     for (from, to) in [(0, 6), (6, keys.size)] {
-      page = json.object().put("from", from).put("keys", keys[from..to]).finish()
-      expect add_page(page).int_at("records") == to
+      expect add_page(from, keys[from..to]).int_at("records") == to
     }
 
     _ = operator().post("/jobs/j/start", "")
@@ -259,17 +258,14 @@ test "workers get the keys just as they were submitted, whatever their order and
   })
 }
 
-// Adds the keys from S-{from + 1} to S-{to} as one page.
+// Adds the numbered keys from `from` up to `to` as one page.
 fn add_numbered(job: Str, from: Int, to: Int) {
-  page = json.object().put("from", from).put("keys", numbered(from, to)).finish()
-  expect operator().post("/jobs/{job}/keys", page).int_at("records") == to
+  expect add_page(from, numbered(from, to), job).int_at("records") == to
 }
-
-fn numbered(from: Int, to: Int) -> List<Text> { List.filled_by(to - from, i => "S-{from + i + 1}") }
 
 test "a raised stretch_size gives claims that are larger than the pages of keys" {
   with_server(() => {
-    _ = operator().post("/jobs", `{"name":"j","stretch_size":1000}`)
+    create_job(stretch_size: 1_000)
     for from in 0..10_000 by 1_000 { add_numbered("j", from, from + 1_000) }
     _ = operator().post("/jobs/j/start", "")
     _ = hold("ann", "0..1000").progress(1_000)
@@ -283,7 +279,7 @@ test "a raised stretch_size gives claims that are larger than the pages of keys"
 
 test "pages are joined even across a restart, but a failed batch's halves stay apart" {
   with_server(() => {
-    _ = operator().post("/jobs", `{"name":"j","stretch_size":4}`)
+    create_job(stretch_size: 4)
     for (from, to) in [(0, 3), (3, 6)] { add_numbered("j", from, to) }
     kill()
     start([])
@@ -305,7 +301,7 @@ fn claims_in(job: Str, turns: [(Few, Outcome)]) -> List<Text> {
   var told = List<Text>()
   for (size, outcome) in turns {
     expect send_settings(job, json.object().put("stretch_size", size).finish()) == 204
-    answer = client("ann").post("/jobs/{job}/claims", "")
+    answer = ask("ann", job)
     if answer.text_at("status") != "claimed" { break }
 
     told.push("{span(answer)} {answer.json_at("keys")}")
@@ -332,9 +328,7 @@ test "how a job's keys were divided into pages makes no difference to its claims
 ) {
   set_time_limit(5m)
   with_server(() => {
-    for job in ["paged", "whole"] {
-      _ = operator().post("/jobs", json.object().put("name", job).finish())
-    }
+    for job in ["paged", "whole"] { create_job(job) }
 
     var records = 0
     for size in pages {
@@ -349,15 +343,13 @@ test "how a job's keys were divided into pages makes no difference to its claims
 
 test "of two pages sent at once for the same position, only one is added" {
   with_server(() => {
-    _ = operator().post("/jobs", `{"name":"j"}`)
-    pages = [`["a","b"]`, `["c","a","d"]`]
-    statuses = simulate(only: [], () => {
-      tasks.map_index(2, i => add_page("\{\"from\":0,\"keys\":{pages[i]}}").status())
-    })
+    create_job()
+    pages: List<List<Text>> = [["a", "b"], ["c", "a", "d"]]
+    statuses = simulate(only: [], () => tasks.map_index(2, i => add_page(0, pages[i]).status()))
 
     expect statuses.sorted() == [200, 409]
     _ = operator().post("/jobs/j/start", "")
-    expect ask("ann").json_at("keys") == pages[if statuses[0] == 200 { 0 } else { 1 }]
+    expect ask("ann").json_at("keys") == json.encode(pages[if statuses[0] == 200 { 0 } else { 1 }])
     expect span(ask("ann")) == "wait"
   })
 }
@@ -366,6 +358,6 @@ test "a job takes no keys once it has started" {
   with_server(() => {
     expect operator().post("/jobs/j/start", "").status() == 404
     scenes.start_job(1)
-    expect add_page(`{"from":1,"keys":["a"]}`).text_at("error") == "already_started"
+    expect add_page(1, ["a"]).text_at("error") == "already_started"
   })
 }

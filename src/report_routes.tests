@@ -1,14 +1,18 @@
 import server/scenarios { kill, start, wait }
-import ./scenes { Held, ask, client, counts, hold, operator, span, start_job, submit, with_server }
+import ./scenes {
+  Held, add_page, ask, client, counts, create_job, hold, numbered, operator, span, start_job,
+  with_server,
+}
 
 with scenarios
 
 test "submitted records are waiting, and jobs are listed in pages" {
   with_server(() => {
     expect operator().get("/jobs/j").status() == 404
-    submit(10)
-    _ = operator().post("/jobs/j/keys", `{"from":10,"keys":["more"]}`)
-    _ = operator().post("/jobs", `{"name":"k"}`)
+    create_job()
+    expect add_page(0, numbered(0, 10)).status() == 200
+    _ = add_page(10, ["more"])
+    create_job("k")
     expect counts() == "11 waiting, 0 claimed, 0 done, 0 set aside"
 
     first = operator().get("/jobs?limit=1")
@@ -165,7 +169,7 @@ test "a claim is of one record if a split has left it one, and not if progress h
 test "a job's stuck records are listed by position, in pages, and no lapse is a failure" {
   with_server(() => {
     start_job(3, stretch_size: 1, lease_seconds: 1)
-    _ = operator().post("/jobs", `{"name":"k"}`)
+    create_job("k")
     for _ in 0..10 {
       for worker in ["ann", "bo", "cy"] { expect ask(worker).text_at("status") == "claimed" }
       wait(1s)

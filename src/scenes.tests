@@ -1,4 +1,5 @@
-// Helpers for the tests that run the real server on a simulated network, disk and clock.
+// Helpers for the tests that run the real server on a simulated network, disk and clock. Each
+// works on the job "j", unless it's given another.
 import json
 import server/scenarios { Reply, TestClient, as_user }
 import ./main
@@ -17,27 +18,51 @@ pub fn client(name: Str) -> TestClient {
 
 pub fn operator() -> TestClient { client("olga") }
 
-// Creates the job "j", with the keys "k0", "k1" and so on.
-pub fn submit(
+pub fn create_job(
+  job: Str = "j",
+  stretch_size: Int? = none,
+  lease_seconds: Int? = none,
+  slow_seconds: Int? = none,
+  max_streak: Int? = none,
+) {
+  var body = json.object().put("name", job)
+  if stretch_size is some(size) { body = body.put("stretch_size", size) }
+  if lease_seconds is some(seconds) { body = body.put("lease_seconds", seconds) }
+  if slow_seconds is some(seconds) { body = body.put("slow_seconds", seconds) }
+  if max_streak is some(streak) { body = body.put("max_streak", streak) }
+  expect operator().post("/jobs", body.finish()).status() == 201
+}
+
+// Returns the keys "k0", "k1" and so on, for the positions from `from` up to `to`.
+pub fn numbered(from: Int, to: Int) -> List<Text> { List.filled_by(to - from, i => "k{from + i}") }
+
+pub fn add_page(from: Int, keys: [Text], job: Str = "j") -> Reply {
+  operator().post("/jobs/{job}/keys", json.object().put("from", from).put("keys", keys).finish())
+}
+
+// Gives a job that has no keys these ones, and starts it.
+pub fn start_with(keys: [Text], job: Str = "j") {
+  expect add_page(0, keys, job).status() == 200
+  expect operator().post("/jobs/{job}/start", "").status() == 204
+}
+
+// Creates and starts a job with numbered keys.
+pub fn start_job(
   records: Size,
   stretch_size: Int = 100,
   lease_seconds: Int? = none,
   slow_seconds: Int? = none,
   max_streak: Int? = none,
+  job: Str = "j",
 ) {
-  var job = json.object().put("name", "j").put("stretch_size", stretch_size)
-  if lease_seconds is some(seconds) { job = job.put("lease_seconds", seconds) }
-  if slow_seconds is some(seconds) { job = job.put("slow_seconds", seconds) }
-  if max_streak is some(streak) { job = job.put("max_streak", streak) }
-  expect operator().post("/jobs", job.finish()).status() == 201
-  page = json.object().put("from", 0).put("keys", List.filled_by(records, i => "k{i}")).finish()
-  expect operator().post("/jobs/j/keys", page).status() == 200
+  create_job(job, stretch_size, lease_seconds, slow_seconds, max_streak)
+  start_with(numbered(0, records), job)
 }
 
-pub fn counts() -> Text {
-  job = operator().get("/jobs/j")
+pub fn counts(job: Str = "j") -> Text {
+  shown = operator().get("/jobs/{job}")
   ["waiting", "claimed", "done", "set_aside"]
-    .map(state => "{job.int_at(state)} {state.replace("_", " ")}")
+    .map(state => "{shown.int_at(state)} {state.replace("_", " ")}")
     .join(", ")
 }
 
@@ -51,9 +76,9 @@ pub fn lapses(job: Str = "j") -> Text {
     .join(", ")
 }
 
-// Describes a worker as the operator's list for "j" shows it.
-pub fn standing(worker: Str) -> Text {
-  listed = operator().get("/jobs/j/workers")
+// Describes a worker as the operator's list shows it.
+pub fn standing(worker: Str, job: Str = "j") -> Text {
+  listed = operator().get("/jobs/{job}/workers")
   names = List.filled_by(listed.int_at("workers.size"), i => listed.text_at("workers.{i}.name"))
   at = names.find(worker) else return "not listed"
   [done, failures, streak, set_aside] = ["done", "failures", "streak", "set_aside"].map(
@@ -63,28 +88,17 @@ pub fn standing(worker: Str) -> Text {
   "{done} done, {failures} failed, streak {streak}, {set_aside} set aside{suspended}"
 }
 
-// Describes a record of "j" by its state and who it has failed on, as in "set_aside ann bo".
-pub fn record(position: Int) -> Text {
-  shown = operator().get("/jobs/j/record?key=k{position}")
+// Describes a record by its state and who it has failed on, as in "set_aside ann bo".
+pub fn record(key: Str, job: Str = "j") -> Text {
+  shown = operator().get("/jobs/{job}/record?key={key}")
   failed_on =
     List.filled_by(shown.int_at("failures.size"), i => shown.text_at("failures.{i}.worker"))
   ([shown.text_at("state")] + failed_on).join(" ")
 }
 
-// Has the operator suspend, resume or rerun a worker in "j".
-pub fn order(action: Str, worker: Str) -> Reply {
-  operator().post("/jobs/j/workers/{worker}/{action}", "")
-}
-
-pub fn start_job(
-  records: Size,
-  stretch_size: Int = 100,
-  lease_seconds: Int? = none,
-  slow_seconds: Int? = none,
-  max_streak: Int? = none,
-) {
-  submit(records, stretch_size, lease_seconds, slow_seconds, max_streak)
-  expect operator().post("/jobs/j/start", "").status() == 204
+// Has the operator suspend, resume or rerun a worker.
+pub fn order(action: Str, worker: Str, job: Str = "j") -> Reply {
+  operator().post("/jobs/{job}/workers/{worker}/{action}", "")
 }
 
 pub fn set(setting: Str, value: Int) -> Reply {
@@ -93,7 +107,7 @@ pub fn set(setting: Str, value: Int) -> Reply {
 
 pub fn set_max_streak(streak: Int) -> Reply { set("max_streak", streak) }
 
-pub fn ask(worker: Str) -> Reply { client(worker).post("/jobs/j/claims", "") }
+pub fn ask(worker: Str, job: Str = "j") -> Reply { client(worker).post("/jobs/{job}/claims", "") }
 
 // Describes an answer to `ask`, as in "0..10" or "wait".
 pub fn span(answer: Reply) -> Text {
@@ -105,8 +119,8 @@ pub fn span(answer: Reply) -> Text {
 pub data Held { worker: Text, id: Text }
 
 // Has a worker ask for work, and expects it to be given these positions.
-pub fn hold(worker: Str, expected: Str) -> Held {
-  answer = ask(worker)
+pub fn hold(worker: Str, expected: Str, job: Str = "j") -> Held {
+  answer = ask(worker, job)
   expect span(answer) == expected
   Held { worker, id: answer.text_at("id") }
 }

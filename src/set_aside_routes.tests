@@ -1,7 +1,8 @@
 import tasks
 import server/scenarios { Reply }
 import ./scenes {
-  ask, client, counts, hold, operator, order, record, span, standing, start_job, with_server,
+  ask, client, counts, create_job, hold, operator, order, record, span, standing, start_job,
+  with_server,
 }
 
 with scenarios
@@ -79,13 +80,13 @@ test "a worker's rerun puts back what's set aside with its failures, and resumes
     start_job(2, stretch_size: 1, max_streak: 2)
     for worker in ["bo", "ann"] { _ = hold(worker, "0..1").fail_batch(0, 1) }
     for worker in ["bo", "cy"] { _ = hold(worker, "1..2").fail_batch(1, 2) }
-    expect record(0) == "set_aside bo ann" and record(1) == "waiting cy"
+    expect record("k0") == "set_aside bo ann" and record("k1") == "waiting cy"
     expect standing("ann") == "0 done, 1 failed, streak 0, 1 set aside"
     expect standing("bo") == "0 done, 2 failed, streak 2, 1 set aside, suspended"
     expect standing("cy") == "0 done, 1 failed, streak 1, 0 set aside"
 
     expect order("rerun", "bo").body == `{"rerun":1,"left":0}`
-    expect record(0) == "waiting" and record(1) == "waiting cy"
+    expect record("k0") == "waiting" and record("k1") == "waiting cy"
     expect standing("bo") == "0 done, 2 failed, streak 2, 0 set aside, suspended"
     expect standing("ann") == "0 done, 1 failed, streak 0, 0 set aside"
     expect standing("cy") == "0 done, 1 failed, streak 1, 0 set aside"
@@ -100,8 +101,8 @@ test "a rerun for any other name, or in another job, puts nothing back" {
     }
 
     expect order("rerun", "ann%00").text_at("error") == "odd_path"  // as on every route
-    _ = operator().post("/jobs", `{"name":"k"}`)
-    expect operator().post("/jobs/k/workers/ann/rerun", "").body == `{"rerun":0,"left":0}`
+    create_job("k")
+    expect order("rerun", "ann", "k").body == `{"rerun":0,"left":0}`
     expect counts() == "0 waiting, 0 claimed, 1 done, 2 set aside"
   })
 }

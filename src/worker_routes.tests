@@ -3,8 +3,8 @@ import tasks
 import server/scenarios { kill, start, wait }
 import ./main
 import ./scenes {
-  Held, ask, client, counts, hold, lapses, operator, order, record, set_max_streak, span, standing,
-  start_job, token, with_server,
+  Held, ask, client, counts, create_job, hold, lapses, operator, order, record, set_max_streak,
+  span, standing, start_job, token, with_server,
 }
 
 with scenarios
@@ -13,7 +13,7 @@ test "the workers that have had a claim in a job are listed by name, in pages" {
   with_server(() => {
     expect operator().get("/jobs/j/workers").status() == 404
     start_job(2, stretch_size: 1)
-    _ = operator().post("/jobs", `{"name":"jj"}`)
+    create_job("jj")
     _ = hold("cy", "0..1")
     _ = hold("ann", "1..2")
     expect span(ask("bo")) == "wait"
@@ -96,10 +96,8 @@ test "a worker's lapses are counted once someone asks for work, and survive a re
 test "a lapse is counted once, in its own job, however many workers ask at the same time" {
   with_server(() => {
     start_job(4, stretch_size: 1)
-    _ = operator().post("/jobs", `{"name":"k"}`)
-    _ = operator().post("/jobs/k/keys", `{"from":0,"keys":["a"]}`)
-    _ = operator().post("/jobs/k/start", "")
-    expect span(client("cy").post("/jobs/k/claims", "")) == "0..1"
+    start_job(1, job: "k")
+    _ = hold("cy", "0..1", "k")
     _ = hold("cy", "0..1")
     wait(60s)
 
@@ -331,7 +329,7 @@ test "a suspended worker's reports are accepted, but its failure isn't held agai
     expect ann.progress(1).status() == 200
     expect standing("ann") == "1 done, 0 failed, streak 0, 0 set aside, suspended"
     expect ann.fail_batch(1, 2).status() == 204
-    expect record(1) == "waiting"
+    expect record("k1") == "waiting"
     expect standing("ann") == "1 done, 1 failed, streak 1, 0 set aside, suspended"
 
     expect order("resume", "ann").status() == 204
@@ -346,10 +344,10 @@ test "a new failure takes the place of one whose worker is now suspended" {
     _ = hold("ann", "0..1").fail_batch(0, 1)
     _ = order("suspend", "ann")
     _ = hold("bo", "0..1").fail_batch(0, 1)
-    expect record(0) == "waiting bo"
+    expect record("k0") == "waiting bo"
     expect span(ask("bo")) == "wait"
     _ = hold("cy", "0..1").fail_batch(0, 1)
-    expect record(0) == "set_aside bo cy"
+    expect record("k0") == "set_aside bo cy"
   })
 }
 
@@ -369,7 +367,7 @@ test "what counts is who is suspended when the second failure is reported" {
     _ = order("resume", "ann")
     for name in suspended.words() { _ = order("suspend", name) }
     expect bo.fail_batch(0, 1).status() == 204
-    expect record(0) == outcome
+    expect record("k0") == outcome
   })
 }
 
@@ -388,10 +386,8 @@ test "a worker is suspended in one job when its streak there reaches max_streak"
       start([])
     }
 
-    _ = operator().post("/jobs", `{"name":"k"}`)
-    _ = operator().post("/jobs/k/keys", `{"from":0,"keys":["a"]}`)
-    _ = operator().post("/jobs/k/start", "")
-    expect span(client("ann").post("/jobs/k/claims", "")) == "0..1"
+    start_job(1, job: "k")
+    _ = hold("ann", "0..1", "k")
     expect operator().get("/jobs/k").int_at("suspended") == 0
 
     for (from, to) in [(0, 1), (1, 2), (2, 4), (4, 8)] {
@@ -424,7 +420,7 @@ test "a failure of a rerun record doesn't suspend a worker that's already past m
     _ = operator().post("/jobs/j/rerun", `{"keys":["k0"]}`)
     _ = set_max_streak(1)
     for name in ["ann", "bo"] { _ = hold(name, "0..1").fail_batch(0, 1) }
-    expect record(0) == "set_aside ann bo"
+    expect record("k0") == "set_aside ann bo"
     expect operator().get("/jobs/j").int_at("suspended") == 0
   })
 }
@@ -461,7 +457,7 @@ test "a second failure leaves a streak as it was, but not one after a failure th
       expect standing(name) == "0 done, 3 failed, streak 2, 2 set aside, suspended"
     }
 
-    expect record(2) == "waiting"
+    expect record("k2") == "waiting"
     expect counts() == "2 waiting, 0 claimed, 0 done, 2 set aside"
     expect operator().get("/jobs/j").int_at("suspended") == 2
   })
@@ -474,7 +470,7 @@ test "a failure after a suspended worker's doesn't add to a streak either" {
     _ = order("suspend", "ann")
     _ = set_max_streak(1)
     _ = hold("bo", "0..1").fail_batch(0, 1)
-    expect record(0) == "waiting bo"
+    expect record("k0") == "waiting bo"
     expect standing("bo") == "0 done, 1 failed, streak 0, 0 set aside"
   })
 }
@@ -484,7 +480,7 @@ test "with a max_streak of 1, a report that finishes records and then fails susp
     start_job(2, max_streak: 1)
     _ = hold("ann", "0..2").fail_batch(1, 2)
     expect standing("ann") == "1 done, 1 failed, streak 1, 0 set aside, suspended"
-    expect record(1) == "waiting"
+    expect record("k1") == "waiting"
   })
 }
 
@@ -493,7 +489,7 @@ test "of a worker's failures that arrive at once, only those before its suspensi
     start_job(3, stretch_size: 1, max_streak: 2)
     claims = List.filled_by(3, i => hold("ann", "{i}..{i + 1}"))
     _ = simulate(only: [], () => tasks.map_index(3, i => claims[i].fail_batch(i, i + 1)))
-    expect List.filled_by(3, i => record(i)).sorted() == ["waiting", "waiting", "waiting ann"]
+    expect List.filled_by(3, i => record("k{i}")).sorted() == ["waiting", "waiting", "waiting ann"]
     expect standing("ann") == "0 done, 3 failed, streak 3, 0 set aside, suspended"
   })
 }
@@ -552,7 +548,7 @@ test "broken workers spoil few records, and the steps in README.md leave just th
 
     work_until_idle([], bad)
     expect counts() == "0 waiting, 0 claimed, 38 done, 2 set aside"
-    for position in bad { expect record(position).starts_with("set_aside") }
+    for position in bad { expect record("k{position}").starts_with("set_aside") }
   })
 }
 
