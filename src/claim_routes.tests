@@ -282,6 +282,16 @@ test "a silent worker keeps its claim for the lease, and then loses what it hasn
 
 type Renewal = never_renewed | by_progress | by_split | by_declining_a_split
 
+// Renews a claim of 0..10 without finishing a record. A split gives up 8..10.
+fn renew(held: Held, renewal: Renewal) {
+  match renewal {
+    :never_renewed => {}
+    :by_progress => expect held.progress(0).status() == 200
+    :by_split => expect held.split(0, 8).status() == 200
+    :by_declining_a_split => expect held.split(0, 10).status() == 200
+  }
+}
+
 test "a lease lasts just as long as its worker was told, from the claim or the latest report" {
   seconds = each(2, 45, 600, 86_400)
   renewal = each(Renewal.all)
@@ -289,19 +299,12 @@ test "a lease lasts just as long as its worker was told, from the claim or the l
     start_job(10, lease_seconds: seconds)
     answer = ask("ann")
     expect answer.int_at("lease_seconds") == seconds
-    ann = Held { worker: "ann", id: answer.text_at("id") }
+    ann = Held.of("ann", answer)
 
     almost = Duration.from_seconds(seconds) - 500ms
     if renewal is not :never_renewed { wait(almost) }
-    match renewal {
-      :never_renewed => {}
-      :by_progress => expect ann.progress(0).status() == 200
-      :by_split => {
-        expect ann.split(0, 8).status() == 200
-        _ = hold("cy", "8..10").progress(10)
-      }
-      :by_declining_a_split => expect ann.split(0, 10).status() == 200
-    }
+    renew(ann, renewal)
+    if renewal is :by_split { _ = hold("cy", "8..10").progress(10) }
 
     // Her own request for more work neither shortens the lease nor renews it.
     wait(almost)
@@ -316,7 +319,7 @@ test "a lease lasts just as long as its worker was told, from the claim or the l
 fn hold_for(worker: Str, expected: Str, lease_seconds: Int) -> Held {
   answer = ask(worker)
   expect span(answer) == expected and answer.int_at("lease_seconds") == lease_seconds
-  Held { worker, id: answer.text_at("id") }
+  Held.of(worker, answer)
 }
 
 test "a claim that's made after lease_seconds is lowered lapses sooner" {
@@ -358,15 +361,7 @@ test "a held claim is renewed for what its worker was told, or for lease_seconds
 
     kill()
     start([])
-    for _ in 0..2 {
-      match renewal {
-        :never_renewed => {}
-        :by_progress => expect ann.progress(0).status() == 200
-        :by_split => expect ann.split(0, 8).status() == 200
-        :by_declining_a_split => expect ann.split(0, 10).status() == 200
-      }
-    }
-
+    for _ in 0..2 { renew(ann, renewal) }
     if renewal is :by_split { _ = hold("cy", "8..10").progress(10) }
     wait(Duration.from_seconds(if renewal is :never_renewed { 60 } else { seconds }) - 500ms)
     expect span(ask("bo")) == "wait"
@@ -398,7 +393,7 @@ test "when a change of settings races requests for work, each claim lasts as its
     }))
 
     expect replies[2].status() == 204
-    holds = [0, 1].map(i => Held { worker: ["ann", "bo"][i], id: replies[i].text_at("id") })
+    holds = [0, 1].map(i => Held.of(["ann", "bo"][i], replies[i]))
     for i, held in holds {
       expect held.progress(replies[i].int_at("start")).status() == 200
     }
@@ -423,7 +418,7 @@ test "each job's claims have that job's lease" {
     listed = client("ann").get("/claims")
     expect listed.text_at("claims.0.job") == "j" and listed.text_at("claims.1.job") == "k"
     expect long.progress(0).status() == 200
-    expect Held { worker: "ann", id: short.text_at("id") }.progress(0).status() == 200
+    expect Held.of("ann", short).progress(0).status() == 200
 
     wait(5s)
     _ = hold("bo", "0..1", "k")
@@ -582,7 +577,7 @@ test "a record that silently kills every worker doesn't hold up the next one" {
 fn restart(worker: Str, converting: Int) {
   listed = client(worker).get("/claims")
   for i in 0..listed.int_at("claims.size") {
-    held = Held { worker, id: listed.text_at("claims.{i}.id") }
+    held = Held.of(worker, listed, "claims.{i}.")
     (done_to, end) = (listed.int_at("claims.{i}.done_to"), listed.int_at("claims.{i}.end"))
     if done_to <= converting < end {
       expect held.fail_batch(converting, converting + 1).status() == 204
@@ -623,7 +618,7 @@ fn claim_with_retries(keys: [Text]) -> List<Reply> {
     end = answer.int_at("end")
     expect answer.int_at("start") == done_to
     expect json.decode<List<Text>>(answer.json_at("keys")) == keys[done_to..end]
-    expect Held { worker: "ann", id: answer.text_at("id") }.progress(end).status() == 200
+    expect Held.of("ann", answer).progress(end).status() == 200
     claims.push(answer)
     done_to = end
   }

@@ -4,7 +4,8 @@ import server/access_test { Customer }
 import server/request_search
 import server/scenarios { Reply }
 import ./scenes {
-  ask, client, counts, create_job, hold, operator, order, span, standing, start_job, with_server,
+  ask, client, counts, create_job, hold, operator, order, rerun_keys, span, standing, start_job,
+  with_server,
 }
 
 with scenarios
@@ -100,7 +101,7 @@ fn set_up(_name: Str) -> Customer {
     _ = ann.split(1, 4)
     _ = ann.fail_batch(1, 2)
     _ = hold("bo", "1..2").fail_batch(1, 2)
-    _ = operator().post("/jobs/j/rerun", `{"keys":["k1"]}`)
+    _ = rerun_keys(["k1"])
     _ = order("suspend", "bo")
     _ = order("resume", "bo")
     settings = `{"stretch_size":50,"lease_seconds":30,"slow_seconds":5,"max_streak":3}`

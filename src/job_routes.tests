@@ -1,7 +1,7 @@
 import tasks
 import server/scenarios { anonymous, kill, power_loss, start, wait }
 import ./scenes {
-  add_page, ask, client, create_job, hold, numbered, operator, order, set, set_max_streak, span,
+  Held, add_page, ask, client, create_job, hold, numbered, operator, order, rerun_keys, set, span,
   with_server,
 }
 import ./stretch
@@ -49,10 +49,10 @@ test "a job has the settings that it was given, or else the defaults" {
 
 test "max_streak can be changed within its range" {
   with_server(() => {
-    expect set_max_streak(1).status() == 404
+    expect set("max_streak", 1).status() == 404
     create_job()
-    for streak in [0, 1_000_000] { expect set_max_streak(streak).status() == 204 }
-    for streak in [-1, 1_000_001] { expect set_max_streak(streak).status() == 400 }
+    for streak in [0, 1_000_000] { expect set("max_streak", streak).status() == 204 }
+    for streak in [-1, 1_000_001] { expect set("max_streak", streak).status() == 400 }
     expect operator().post("/jobs/j/settings", `{}`).status() == 400
 
     kill()
@@ -61,17 +61,13 @@ test "max_streak can be changed within its range" {
   })
 }
 
-fn send_settings(job: Str, body: Str) -> Int {
-  operator().post("/jobs/{job}/settings", body).status()
-}
-
 test "a request changes just the settings that it names, in its own job, and they survive a crash" {
   with_server(() => {
     for job in ["a", "b"] { create_job(job) }
 
     all = `{"stretch_size":7,"lease_seconds":86400,"slow_seconds":3,"max_streak":0}`
     for body in [all, `{"slow_seconds":4}`, `{"slow_seconds":4}`] {
-      expect send_settings("a", body) == 204
+      expect operator().post("/jobs/a/settings", body).status() == 204
     }
 
     for _ in 0..2 {
@@ -119,7 +115,10 @@ test "a refused request changes no setting" {
       "",
     ]
 
-    for body in refused { expect send_settings("j", body) == 400 }
+    for body in refused {
+      expect operator().post("/jobs/j/settings", body).status() == 400
+    }
+
     expect client("ann").post("/jobs/j/settings", `{"stretch_size":10}`).status() == 403
     expect settings_of("j") == [1_000, 60, 10, 50]
   })
@@ -147,7 +146,7 @@ test "a finished job stays finished when its settings change, and a rerun goes b
     expect job.json_at("is_finished") == "true"
     expect job.int_at("set_aside") == 1 and job.int_at("suspended") == 1
 
-    expect operator().post("/jobs/j/rerun", `{"keys":["k0"]}`).status() == 204
+    expect rerun_keys(["k0"]).status() == 204
     answer = ask("ann")
     expect span(answer) == "0..1" and answer.int_at("lease_seconds") == 30
   })
@@ -300,12 +299,12 @@ fn claims_in(job: Str, turns: [(Few, Outcome)]) -> List<Text> {
   _ = operator().post("/jobs/{job}/start", "")
   var told = List<Text>()
   for (size, outcome) in turns {
-    expect send_settings(job, json.object().put("stretch_size", size).finish()) == 204
+    expect set("stretch_size", size, job).status() == 204
     answer = ask("ann", job)
     if answer.text_at("status") != "claimed" { break }
 
     told.push("{span(answer)} {answer.json_at("keys")}")
-    held = scenes.Held { worker: "ann", id: answer.text_at("id") }
+    held = Held.of("ann", answer)
     end = answer.int_at("end")
     done_to = min(answer.int_at("start") + 1, end - 1)
     match outcome {

@@ -2,7 +2,9 @@
 // nothing of stretches.
 import json
 import server/scenarios { Reply, kill, start, wait }
-import ./scenes { Held, ask, client, counts, operator, order, set, span, start_job, with_server }
+import ./scenes {
+  Held, ask, client, counts, operator, order, rerun_keys, set, span, start_job, with_server,
+}
 
 const record_count = 7
 const stretch_size = 4
@@ -118,7 +120,7 @@ fn Model.ask_for_work(edit self, worker: Str) -> Bool {
   expect answer.json_at("keys") == json.encode(List.filled_by(end - start, i => "k{start + i}"))
   @mark(start, end, "claimed")
   if not @workers.has(worker) { @workers[worker] = Worker {} }
-  held = Held { worker, id: answer.text_at("id") }
+  held = Held.of(worker, answer)
   told = @lease_seconds
   @holds.push(Hold { held, start, done_to: start, end, told, lapses_at: @seconds + told })
   true
@@ -184,7 +186,7 @@ fn Model.fail_batch(edit self, index: Int, done: Int, size: Int) {
 }
 
 fn Model.rerun(edit self, position: Int) {
-  status = operator().post("/jobs/j/rerun", "\{\"keys\":[\"k{position}\"]}").status()
+  status = rerun_keys(["k{position}"]).status()
   expect status == if @records[position].state == "set_aside" { 204 } else { 409 }
   if status == 204 { @records[position] = Record { was_rerun: true } }
 }

@@ -1,7 +1,7 @@
 import server/scenarios { kill, start, wait }
 import ./scenes {
-  Held, add_page, ask, client, counts, create_job, hold, numbered, operator, span, start_job,
-  with_server,
+  Held, add_page, ask, client, counts, create_job, hold, numbered, operator, rerun_keys, span,
+  start_job, with_server,
 }
 
 with scenarios
@@ -111,7 +111,7 @@ test "a failure leaves a record stuck until it's set aside, and a rerun clears i
     expect counts() == "0 waiting, 0 claimed, 1 done, 1 set aside"
     expect_stuck([])
 
-    expect operator().post("/jobs/j/rerun", `{"keys":["k0"]}`).status() == 204
+    expect rerun_keys(["k0"]).status() == 204
     _ = hold("ann", "0..1")
     wait(1s)
     _ = hold("bo", "0..1")
@@ -141,7 +141,7 @@ test "lapses of larger claims don't count toward a record's being stuck" {
         lapsed.push(span(answer))
         wait(1s)
       } else {
-        _ = Held { worker, id: answer.text_at("id") }.progress(answer.int_at("end"))
+        _ = Held.of(worker, answer).progress(answer.int_at("end"))
       }
     }
 

@@ -101,11 +101,13 @@ pub fn order(action: Str, worker: Str, job: Str = "j") -> Reply {
   operator().post("/jobs/{job}/workers/{worker}/{action}", "")
 }
 
-pub fn set(setting: Str, value: Int) -> Reply {
-  operator().post("/jobs/j/settings", json.object().put(setting, value).finish())
+pub fn rerun_keys(keys: [Str], job: Str = "j") -> Reply {
+  operator().post("/jobs/{job}/rerun", json.object().put("keys", keys).finish())
 }
 
-pub fn set_max_streak(streak: Int) -> Reply { set("max_streak", streak) }
+pub fn set(setting: Str, value: Int, job: Str = "j") -> Reply {
+  operator().post("/jobs/{job}/settings", json.object().put(setting, value).finish())
+}
 
 pub fn ask(worker: Str, job: Str = "j") -> Reply { client(worker).post("/jobs/{job}/claims", "") }
 
@@ -118,11 +120,16 @@ pub fn span(answer: Reply) -> Text {
 // A claim, as the worker that holds it knows it.
 pub data Held { worker: Text, id: Text }
 
+// Returns the claim in an answer to `ask`, or the one at `path` in a list of claims.
+pub fn Held.of(worker: Str, reply: Reply, path: Str = "") -> Held {
+  Held { worker, id: reply.text_at("{path}id") }
+}
+
 // Has a worker ask for work, and expects it to be given these positions.
 pub fn hold(worker: Str, expected: Str, job: Str = "j") -> Held {
   answer = ask(worker, job)
   expect span(answer) == expected
-  Held { worker, id: answer.text_at("id") }
+  Held.of(worker, answer)
 }
 
 pub fn Held.progress(self, done_to: Int) -> Reply {

@@ -1,8 +1,8 @@
 import tasks
 import server/scenarios { Reply }
 import ./scenes {
-  ask, client, counts, create_job, hold, operator, order, record, span, standing, start_job,
-  with_server,
+  ask, client, counts, create_job, hold, operator, order, record, rerun_keys, span, standing,
+  start_job, with_server,
 }
 
 with scenarios
@@ -16,10 +16,6 @@ fn finish_with_two_bad_records() {
       _ = hold(worker, "{bad}..{bad + 1}").fail_batch(bad, bad + 1)
     }
   }
-}
-
-fn rerun_keys(keys: [Str]) -> Reply {
-  operator().post("/jobs/j/rerun", json.object().put("keys", keys).finish())
 }
 
 test "the operator is shown each bad record, with both of its failures" {

@@ -3,7 +3,7 @@ import tasks
 import server/scenarios { kill, start, wait }
 import ./main
 import ./scenes {
-  Held, ask, client, counts, create_job, hold, lapses, operator, order, record, set_max_streak,
+  Held, ask, client, counts, create_job, hold, lapses, operator, order, record, rerun_keys, set,
   span, standing, start_job, token, with_server,
 }
 
@@ -116,7 +116,7 @@ test "a record counts toward both of its workers' set_aside, just while it's set
     expect standing("ann") == "0 done, 1 failed, streak 1, 1 set aside"
     expect standing("bo") == "0 done, 1 failed, streak 0, 1 set aside"
 
-    _ = operator().post("/jobs/j/rerun", `{"keys":["k0"]}`)
+    _ = rerun_keys(["k0"])
     expect standing("ann") == "0 done, 1 failed, streak 1, 0 set aside"
     expect standing("bo") == "0 done, 1 failed, streak 0, 0 set aside"
   })
@@ -136,7 +136,7 @@ test "a failure of a record that has ever been rerun doesn't add to a streak" {
       _ = hold("bo", "0..1").fail_batch(0, 1)
       expect standing("ann") == "0 done, {round} failed, streak 1, 1 set aside"
       expect standing("bo") == "0 done, {round} failed, streak 0, 1 set aside"
-      expect operator().post("/jobs/j/rerun", `{"keys":["k0"]}`).status() == 204
+      expect rerun_keys(["k0"]).status() == 204
     }
   })
 }
@@ -325,7 +325,7 @@ test "a suspended worker's reports are accepted, but its failure isn't held agai
     expect retrying.post("/jobs/j/claims", "").body == answer.body
     expect span(ask("ann")) == "wait"
 
-    ann = Held { worker: "ann", id: answer.text_at("id") }
+    ann = Held.of("ann", answer)
     expect ann.progress(1).status() == 200
     expect standing("ann") == "1 done, 0 failed, streak 0, 0 set aside, suspended"
     expect ann.fail_batch(1, 2).status() == 204
@@ -404,11 +404,11 @@ test "changing max_streak suspends and resumes nobody" {
     start_job(16)
     expect operator().get("/jobs/j").int_at("max_streak") == 50
     for end in [16, 8, 4] { _ = hold("ann", "0..{end}").fail_batch(0, end) }
-    expect set_max_streak(2).status() == 204
+    expect set("max_streak", 2).status() == 204
     expect standing("ann") == "0 done, 3 failed, streak 3, 0 set aside"
     _ = hold("ann", "0..2").fail_batch(0, 2)
     expect standing("ann") == "0 done, 4 failed, streak 4, 0 set aside, suspended"
-    expect set_max_streak(0).status() == 204
+    expect set("max_streak", 0).status() == 204
     expect standing("ann") == "0 done, 4 failed, streak 4, 0 set aside, suspended"
   })
 }
@@ -417,8 +417,8 @@ test "a failure of a rerun record doesn't suspend a worker that's already past m
   with_server(() => {
     start_job(1)
     for name in ["ann", "bo"] { _ = hold(name, "0..1").fail_batch(0, 1) }
-    _ = operator().post("/jobs/j/rerun", `{"keys":["k0"]}`)
-    _ = set_max_streak(1)
+    _ = rerun_keys(["k0"])
+    _ = set("max_streak", 1)
     for name in ["ann", "bo"] { _ = hold(name, "0..1").fail_batch(0, 1) }
     expect record("k0") == "set_aside ann bo"
     expect operator().get("/jobs/j").int_at("suspended") == 0
@@ -468,7 +468,7 @@ test "a failure after a suspended worker's doesn't add to a streak either" {
     start_job(1)
     _ = hold("ann", "0..1").fail_batch(0, 1)
     _ = order("suspend", "ann")
-    _ = set_max_streak(1)
+    _ = set("max_streak", 1)
     _ = hold("bo", "0..1").fail_batch(0, 1)
     expect record("k0") == "waiting bo"
     expect standing("bo") == "0 done, 1 failed, streak 0, 0 set aside"
@@ -501,7 +501,7 @@ fn try_a_claim(worker: Str, bad: [Int]) -> Bool {
   if answer.text_at("status") != "claimed" { return false }
 
   (from, to) = (answer.int_at("start"), answer.int_at("end"))
-  held = Held { worker, id: answer.text_at("id") }
+  held = Held.of(worker, answer)
   _ = if bad.any(position => from <= position < to) {
     held.fail_batch(from, to)
   } else {
@@ -560,7 +560,7 @@ test "a long run of bad records suspends every worker, and the job waits for the
     job = operator().get("/jobs/j")
     expect job.int_at("suspended") == 3 and job.json_at("is_finished") == "false"
 
-    _ = set_max_streak(0)
+    _ = set("max_streak", 0)
     for worker in ["ann", "bo"] { _ = order("resume", worker) }
     work_until_idle([], bad)
     expect counts() == "0 waiting, 0 claimed, 10 done, 30 set aside"
