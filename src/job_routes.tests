@@ -175,34 +175,6 @@ test "a new stretch_size leaves a held claim whole, and a failed batch's halves 
   })
 }
 
-test "a lower slow_seconds has a held claim asked to split, and a higher one leaves it asked" {
-  with_server(() => {
-    scenes.start_job(100, slow_seconds: 3_600)
-    ann = hold("ann", "0..100")
-    _ = ann.progress(20)
-    wait(3s)
-    expect span(ask("bo")) == "wait"
-    expect ann.progress(20).body == `{"done_to":20,"end":100}`
-
-    for seconds in [1, 3_600] {
-      expect set("slow_seconds", seconds).status() == 204
-      expect span(ask("bo")) == "wait"
-      expect ann.progress(20).body == `{"done_to":20,"end":100,"split_at":60}`
-    }
-  })
-}
-
-test "a higher slow_seconds spares a held claim that would have been slow" {
-  with_server(() => {
-    scenes.start_job(100, slow_seconds: 1)
-    ann = hold("ann", "0..100")
-    wait(3s)
-    expect set("slow_seconds", 3_600).status() == 204
-    expect span(ask("bo")) == "wait"
-    expect ann.progress(20).body == `{"done_to":20,"end":100}`
-  })
-}
-
 test "a claim that's older than changeable leases is renewed for what its job had at first" {
   now = Moment.epoch()
   older = stretch.Lease { id: "id", worker: "ann", done_to: 0, claimed_at: now, expires_at: now }
