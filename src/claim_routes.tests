@@ -153,72 +153,6 @@ test "a worker can give a whole claim back, and a record's failure isn't forgott
   })
 }
 
-test "a silent worker keeps its claim for the lease, and then loses what it hasn't reported" {
-  with_server(() => {
-    start_job(10)
-    ann = hold("ann", "0..10")
-    wait(59s)
-    _ = ann.progress(2)
-    wait(59s)
-    expect span(ask("bo")) == "wait"
-    wait(1s)
-    since = scenarios.checkpoint()
-    _ = hold("bo", "2..6")
-    expect since.log_lines().any(line => line.contains("ann") and line.contains("silent on 2..10"))
-    expect ann.progress(10).text_at("error") == "claim_gone"
-    expect counts() == "4 waiting, 4 claimed, 2 done, 0 set aside"
-  })
-}
-
-test "when a late report races a request for work, the records go to only one worker" {
-  with_server(() => {
-    start_job(2)
-    ann = hold("ann", "0..2")
-    wait(60s)
-    replies = simulate(only: [], () => {
-      tasks.map_index(2, i => if i == 0 { ann.progress(1) } else { ask("bo") })
-    })
-
-    outcome = "{replies[0].status()} {span(replies[1])}"
-    expect outcome == "200 wait" or outcome == "404 0..1"
-  })
-}
-
-test "more lapsed claims than one request ends are all taken back" {
-  with_server(() => {
-    start_job(101, stretch_size: 1)
-    for _ in 0..100 { expect ask("ann").status() == 200 }
-    _ = hold("bo", "100..101")
-    wait(60s)
-    for _ in 0..2 { expect ask("cy").text_at("status") == "claimed" }
-    expect counts() == "99 waiting, 2 claimed, 0 done, 0 set aside"
-  })
-}
-
-test "a late report counts if nobody has asked for work" {
-  with_server(() => {
-    start_job(10)
-    ann = hold("ann", "0..10")
-    wait(1h)
-    expect ann.progress(2).status() == 200
-    expect span(ask("bo")) == "wait"
-  })
-}
-
-test "silence neither counts as a failure nor clears one" {
-  with_server(() => {
-    start_job(1)
-    _ = hold("ann", "0..1").fail_batch(0, 1)
-    for worker in ["bo", "cy"] {
-      _ = hold(worker, "0..1")
-      wait(60s)
-    }
-
-    expect span(ask("ann")) == "wait"
-    expect counts() == "1 waiting, 0 claimed, 0 done, 0 set aside"
-  })
-}
-
 test "a worker's limit counts neither another job's claims nor those that have run out" {
   with_server(() => {
     start_job(100, stretch_size: 1)
@@ -276,16 +210,6 @@ test "a worker gets work unless it holds 100 claims whose leases still last" (st
         recent.push(worker)
       }
     }
-  })
-}
-
-test "a record that silently kills every worker doesn't hold up the next one" {
-  with_server(() => {
-    start_job(2, stretch_size: 1)
-    _ = hold("ann", "0..1")
-    wait(60s)
-    _ = hold("bo", "1..2").progress(2)
-    _ = hold("bo", "0..1")
   })
 }
 

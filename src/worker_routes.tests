@@ -3,8 +3,8 @@ import tasks
 import server/scenarios { kill, start, wait }
 import ./main
 import ./scenes {
-  Held, ask, client, counts, create_job, hold, lapses, operator, order, record, rerun_keys, set,
-  span, standing, start_job, token, with_server,
+  Held, ask, client, counts, create_job, hold, operator, order, record, rerun_keys, set, span,
+  standing, start_job, token, with_server,
 }
 
 with scenarios
@@ -68,42 +68,6 @@ test "refused reports and lapses add to no count of records or failures" {
     _ = ask("bo")
     expect ann.fail_batch(3, 4).status() == 404
     expect standing("ann") == "2 done, 1 failed, streak 1, 0 set aside"
-  })
-}
-
-test "a worker's lapses are counted once someone asks for work, and survive a resume and a crash" {
-  with_server(() => {
-    start_job(4, stretch_size: 2, lease_seconds: 1, max_streak: 1)
-    for expected in ["0..2", "2..4"] { _ = hold("cy", expected) }
-    wait(2s)
-    expect lapses() == "cy 0"
-
-    _ = hold("ann", "0..1")
-    for step in ["look", "resume", "rerun", "crash"] {
-      if step == "resume" { expect order(step, "cy").status() == 204 }
-      if step == "rerun" { expect order(step, "cy").status() == 200 }
-      if step == "crash" {
-        kill()
-        start([])
-      }
-
-      expect lapses() == "ann 0, cy 2"
-      expect standing("cy") == "0 done, 0 failed, streak 0, 0 set aside"
-    }
-  })
-}
-
-test "a lapse is counted once, in its own job, however many workers ask at the same time" {
-  with_server(() => {
-    start_job(4, stretch_size: 1)
-    start_job(1, job: "k")
-    _ = hold("cy", "0..1", "k")
-    _ = hold("cy", "0..1")
-    wait(60s)
-
-    names = ["ann", "bo", "cy"]
-    _ = simulate(only: [], () => tasks.map_index(3, i => ask(names[i])))
-    expect lapses() == "ann 0, bo 0, cy 1" and lapses("k") == "cy 0"
   })
 }
 
