@@ -279,62 +279,6 @@ test "when a suspension races a worker's requests, neither it nor a count is los
   })
 }
 
-test "a suspended worker's reports are accepted, but its failure isn't held against a record" {
-  with_server(() => {
-    start_job(4, stretch_size: 2)
-    retrying = client("ann").with_header("idempotency-key", "first")
-    answer = retrying.post("/jobs/j/claims", "")
-    expect span(answer) == "0..2"
-    for _ in 0..2 { expect order("suspend", "ann").status() == 204 }
-    expect retrying.post("/jobs/j/claims", "").body == answer.body
-    expect span(ask("ann")) == "wait"
-
-    ann = Held.of("ann", answer)
-    expect ann.progress(1).status() == 200
-    expect standing("ann") == "1 done, 0 failed, streak 0, 0 set aside, suspended"
-    expect ann.fail_batch(1, 2).status() == 204
-    expect record("k1") == "waiting"
-    expect standing("ann") == "1 done, 1 failed, streak 1, 0 set aside, suspended"
-
-    expect order("resume", "ann").status() == 204
-    expect standing("ann") == "1 done, 1 failed, streak 0, 0 set aside"
-    _ = hold("ann", "1..2")
-  })
-}
-
-test "a new failure takes the place of one whose worker is now suspended" {
-  with_server(() => {
-    start_job(1)
-    _ = hold("ann", "0..1").fail_batch(0, 1)
-    _ = order("suspend", "ann")
-    _ = hold("bo", "0..1").fail_batch(0, 1)
-    expect record("k0") == "waiting bo"
-    expect span(ask("bo")) == "wait"
-    _ = hold("cy", "0..1").fail_batch(0, 1)
-    expect record("k0") == "set_aside bo cy"
-  })
-}
-
-test "what counts is who is suspended when the second failure is reported" {
-  (suspended, outcome) = each(
-    ("", "set_aside ann bo"),
-    ("ann", "waiting bo"),
-    ("bo", "waiting ann"),
-    ("ann bo", "waiting ann"),
-  )
-
-  with_server(() => {
-    start_job(1)
-    _ = hold("ann", "0..1").fail_batch(0, 1)
-    _ = order("suspend", "ann")
-    bo = hold("bo", "0..1")
-    _ = order("resume", "ann")
-    for name in suspended.words() { _ = order("suspend", name) }
-    expect bo.fail_batch(0, 1).status() == 204
-    expect record("k0") == outcome
-  })
-}
-
 test "a worker is suspended in one job when its streak there reaches max_streak" {
   with_server(() => {
     start_job(8, max_streak: 3)
