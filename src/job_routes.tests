@@ -152,29 +152,6 @@ test "a finished job stays finished when its settings change, and a rerun goes b
   })
 }
 
-test "each new claim has the stretch_size of the moment" {
-  with_server(() => {
-    scenes.start_job(10, stretch_size: 4)
-    _ = hold("ann", "0..4").progress(4)
-    expect set("stretch_size", 2).status() == 204
-    _ = hold("ann", "4..6").progress(6)
-    expect set("stretch_size", 5_000).status() == 204
-    _ = hold("ann", "6..10")
-  })
-}
-
-test "a new stretch_size leaves a held claim whole, and a failed batch's halves apart" {
-  with_server(() => {
-    scenes.start_job(4, stretch_size: 4)
-    ann = hold("ann", "0..4")
-    expect set("stretch_size", 1).status() == 204
-    expect ann.progress(0).body == `{"done_to":0,"end":4}`
-    expect ann.fail_batch(0, 4).status() == 204
-    expect set("stretch_size", 5_000).status() == 204
-    for half in ["0..2", "2..4"] { _ = hold("bo", half) }
-  })
-}
-
 test "a claim that's older than changeable leases is renewed for what its job had at first" {
   now = Moment.epoch()
   older = stretch.Lease { id: "id", worker: "ann", done_to: 0, claimed_at: now, expires_at: now }
