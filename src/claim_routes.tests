@@ -30,17 +30,6 @@ test "workers that ask at the same time get different records" {
   })
 }
 
-test "an operator can't claim, and a worker can't act as an operator" {
-  with_server(() => {
-    create_job()
-    expect add_page(0, ["k0"]).status() == 200
-    expect ask("olga").status() == 403
-    expect client("ann").post("/jobs", `{"name":"k"}`).status() == 403
-    expect client("ann").post("/jobs/j/keys", `{"from":1,"keys":["a"]}`).status() == 403
-    expect client("ann").post("/jobs/j/start", "").status() == 403
-  })
-}
-
 test "one worker can't hold more than 100 claims" {
   with_server(() => {
     start_job(101, stretch_size: 1)

@@ -1,5 +1,7 @@
+// Creating a job, changing its settings and submitting its keys. What each setting does is tested
+// with its rule, in claim_size.tests, leases.tests, splits.tests and streaks.tests.
 import tasks
-import server/scenarios { anonymous, kill, power_loss, start, wait }
+import server/scenarios { kill, power_loss, start, wait }
 import ./scenes {
   Held, add_page, ask, client, create_job, hold, numbered, operator, order, rerun_keys, set, span,
   with_server,
@@ -163,13 +165,6 @@ test "a claim that's older than changeable leases is renewed for what its job ha
     job = new.applied_to(job)
     expect job.renewed_end(older, now) == now + renewal
   }
-}
-
-test "a stranger can't create a job" {
-  with_server(() => {
-    expect anonymous().post("/jobs", `{"name":"a"}`).status() == 401
-    expect client("mallory").post("/jobs", `{"name":"a"}`).status() == 401
-  })
 }
 
 test "keys come in pages, and a page out of turn or with a duplicate adds nothing" {

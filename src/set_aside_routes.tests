@@ -1,5 +1,6 @@
+// The list of set-aside records, and reruns by key and by worker.
 import tasks
-import server/scenarios { Reply }
+import server/scenarios
 import ./scenes {
   ask, client, counts, create_job, hold, operator, order, record, rerun_keys, span, standing,
   start_job, with_server,
