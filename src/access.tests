@@ -4,7 +4,8 @@ import shlex
 import server/scenarios { anonymous, kill, start, wait }
 import ./main
 import ./scenes {
-  add_page, ask, client, create_job, hold, operator, order, span, start_job, token, with_server,
+  add_page, ask, client, create_job, hold, operator, order, record, span, standing, start_job,
+  start_with, token, with_server,
 }
 
 with scenarios
@@ -92,6 +93,26 @@ test "a stranger can't create a job" {
 // The setting that gives Ann's token to a worker with this name.
 fn only_worker(name: Str) -> Text {
   "WORKER_TOKENS={json.object().put(token("ann"), name).finish()}"
+}
+
+test "a token under a new name is a new worker, with none of the old one's claims or failures" {
+  with_server(() => {
+    create_job(stretch_size: 1)
+    start_with(["S-1", "S-2"])
+    _ = hold("ann", "0..1").fail_batch(0, 1)
+    earlier = hold("ann", "1..2")
+
+    // From here on, the client that the helpers call "ann" signs in as Anna.
+    start([only_worker("anna")])
+    expect client("ann").get("/claims").body == `{"claims":[]}`
+    refused = earlier.progress(2)
+    expect refused.status() == 404 and refused.text_at("error") == "claim_gone"
+
+    _ = hold("ann", "0..1").fail_batch(0, 1)
+    expect record("S-1") == "set_aside ann anna" and record("S-2") == "claimed"
+    expect standing("ann") == "0 done, 1 failed, streak 1, 1 set aside"
+    expect standing("anna") == "0 done, 1 failed, streak 0, 1 set aside"
+  })
 }
 
 // Expects the server not to start with this worker, and to say so without touching its data.

@@ -1,7 +1,8 @@
 // What a reported failure does to its records. streaks.tests has what it does to its worker.
 import server/scenarios
 import ./scenes {
-  Held, ask, client, counts, hold, operator, order, record, span, standing, start_job, with_server,
+  Held, ask, client, counts, create_job, hold, operator, order, record, span, standing, start_job,
+  start_with, with_server,
 }
 
 with scenarios
@@ -52,6 +53,22 @@ test "a failed batch has to be inside what's left of the claim, and is counted o
     expect ann.fail_batch(2, 3).status() == 204
     expect ann.fail_batch(2, 3).text_at("error") == "claim_gone"
     expect counts() == "8 waiting, 0 claimed, 2 done, 0 set aside"
+  })
+}
+
+test "a reason is kept whole up to 4,096 bytes, and a report with a longer one changes nothing" {
+  longest = "é".repeat(2_048)
+  with_server(() => {
+    create_job()
+    start_with(["S-1", "S-2"])
+    ann = hold("ann", "0..2")
+    expect ann.fail_batch(1, 2, reason: "{longest}x").status() == 400
+    expect counts() == "0 waiting, 2 claimed, 0 done, 0 set aside"
+    expect standing("ann") == "0 done, 0 failed, streak 0, 0 set aside"
+
+    expect ann.fail_batch(1, 2, reason: longest).status() == 204
+    expect counts() == "1 waiting, 0 claimed, 1 done, 0 set aside"
+    expect operator().get("/jobs/j/record?key=S-2").text_at("failures.0.reason") == longest
   })
 }
 
@@ -119,6 +136,20 @@ test "what counts is who is suspended when the second failure is reported" {
     for name in suspended.words() { _ = order("suspend", name) }
     expect bo.fail_batch(0, 1).status() == 204
     expect record("k0") == outcome
+  })
+}
+
+test "a suspended worker's earlier failure outlasts its rerun, and counts again once it's resumed" {
+  with_server(() => {
+    create_job()
+    start_with(["S-1"])
+    _ = hold("ann", "0..1").fail_batch(0, 1)
+    expect order("suspend", "ann").status() == 204
+    expect order("rerun", "ann").body == `{"rerun":0,"left":0}`
+    expect order("resume", "ann").status() == 204
+    expect span(ask("ann")) == "wait"
+    _ = hold("bo", "0..1").fail_batch(0, 1)
+    expect record("S-1") == "set_aside ann bo"
   })
 }
 

@@ -33,6 +33,13 @@ test "a job's name and settings are checked" {
   with_server(() => { expect operator().post("/jobs", body).status() == 400 })
 }
 
+test "a job's name has up to 64 characters, and no capitals" {
+  (name, status) = each(("a".repeat(64), 201), ("a".repeat(65), 400), ("A", 400))
+  with_server(() => {
+    expect operator().post("/jobs", json.object().put("name", name).finish()).status() == status
+  })
+}
+
 const setting_names: List<Text> = ["stretch_size", "lease_seconds", "slow_seconds", "max_streak"]
 
 fn settings_of(job: Str) -> List<Int> {
@@ -182,6 +189,17 @@ test "keys come in pages, and a page out of turn or with a duplicate adds nothin
   })
 }
 
+test "a page has up to 5,000 keys, of up to 256 bytes each" {
+  longest = "é".repeat(128)
+  with_server(() => {
+    create_job()
+    expect add_page(0, numbered(0, 5_001)).status() == 400
+    expect add_page(0, ["a", "{longest}x"]).status() == 400
+    added = add_page(0, ["a", longest])
+    expect added.status() == 200 and added.int_at("records") == 2
+  })
+}
+
 test "workers get the keys just as they were submitted, whatever their order and spelling" {
   keys: List<Text> = ["z", "10", "9", " a", "a ", "A", "a", "é", "e\u{301}", "\"\\", "a\u{0}"]
   with_server(() => {
@@ -302,5 +320,22 @@ test "a job takes no keys once it has started" {
     expect operator().post("/jobs/j/start", "").status() == 404
     scenes.start_job(1)
     expect add_page(1, ["a"]).text_at("error") == "already_started"
+  })
+}
+
+test "a job with no keys is finished as soon as it starts" {
+  with_server(() => {
+    create_job()
+    expect operator().get("/jobs/j").json_at("is_finished") == "false"
+    expect span(ask("ann")) == "wait"
+
+    expect operator().post("/jobs/j/start", "").status() == 204
+    shown = operator().get("/jobs/j")
+    expect shown.json_at("is_finished") == "true" and shown.int_at("records") == 0
+    expect span(ask("ann")) == "finished"
+    expect operator().get("/jobs/j/workers").body == `{"workers":[]}`
+
+    refused = add_page(0, ["S-1"])
+    expect refused.status() == 409 and refused.text_at("error") == "already_started"
   })
 }

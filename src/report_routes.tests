@@ -21,6 +21,23 @@ test "submitted records are waiting, and jobs are listed in pages" {
   })
 }
 
+test "every list takes a limit from 1 to 5,000" {
+  path = each(
+    "/jobs",
+    "/jobs/j/set-aside",
+    "/jobs/j/stuck",
+    "/jobs/j/workers",
+    "/jobs/j/stretches/waiting",
+  )
+
+  with_server(() => {
+    create_job()
+    for (limit, status) in [("0", 400), ("5001", 400), ("x", 400), ("5000", 200)] {
+      expect operator().get("{path}?limit={limit}").status() == status
+    }
+  })
+}
+
 fn shown(path: Str) -> Text { operator().get("/jobs/j/{path}").body }
 
 test "a record is found by its key" {

@@ -136,9 +136,12 @@ pub fn Held.progress(self, done_to: Int) -> Reply {
   client(@worker).post("/claims/{@id}/progress", json.object().put("done_to", done_to).finish())
 }
 
-pub fn Held.fail_batch(self, done_to: Int, failed_to: Int) -> Reply {
-  batch = json.object().put("done_to", done_to).put("failed_to", failed_to)
-  client(@worker).post("/claims/{@id}/failure", batch.put("reason", "crash on {@worker}").finish())
+pub fn Held.fail_batch(self, done_to: Int, failed_to: Int, reason: Str? = none) -> Reply {
+  batch = json.object()
+    .put("done_to", done_to)
+    .put("failed_to", failed_to)
+    .put("reason", reason else "crash on {@worker}")
+  client(@worker).post("/claims/{@id}/failure", batch.finish())
 }
 
 pub fn Held.split(self, done_to: Int, at: Int) -> Reply {

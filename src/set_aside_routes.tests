@@ -3,7 +3,7 @@ import tasks
 import server/scenarios
 import ./scenes {
   ask, client, counts, create_job, hold, operator, order, record, rerun_keys, span, standing,
-  start_job, with_server,
+  start_job, start_with, with_server,
 }
 
 with scenarios
@@ -56,6 +56,23 @@ test "a rerun that names any other record changes nothing" {
     expect client("ann").post("/jobs/j/rerun", `{"keys":["k1"]}`).status() == 403
     expect client("ann").get("/jobs/j/set-aside").status() == 403
     expect counts() == "0 waiting, 0 claimed, 1 done, 2 set aside"
+  })
+}
+
+test "a rerun needs a key, and leaves another job's record with that key alone" {
+  with_server(() => {
+    for job in ["a", "b"] {
+      create_job(job)
+      start_with(["S-1"], job)
+      for worker in ["ann", "bo"] { _ = hold(worker, "0..1", job).fail_batch(0, 1) }
+    }
+
+    expect rerun_keys([], "a").status() == 400
+    expect rerun_keys(["S-1"], "a").status() == 204
+    expect record("S-1", "a") == "waiting"
+    expect operator().get("/jobs/a").json_at("is_finished") == "false"
+    expect record("S-1", "b") == "set_aside ann bo"
+    expect operator().get("/jobs/b").json_at("is_finished") == "true"
   })
 }
 
