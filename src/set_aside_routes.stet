@@ -7,7 +7,7 @@ import server/verbs { Verbs }
 import ./access { Operator }
 import ./job_routes { large_body }
 import ./record_keys { RecordKey }
-import ./report_routes { Paging }
+import ./status_routes { Paging }
 import ./rerun_orders { Rerun, RerunOrder }
 import ./state { database, max_page_size, State }
 import ./stretch { Failure }

@@ -4,7 +4,7 @@ import json { Json }
 import server/http { Request, Response, WithSlashes }
 import server/verbs { Verbs }
 import ./access { Operator }
-import ./report_routes { Paging }
+import ./status_routes { Paging }
 import ./roster { Roster }
 import ./state { database }
 

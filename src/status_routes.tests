@@ -1,3 +1,4 @@
+// The counts and lists that show how a job is going. lapses.tests has the list of stuck records.
 import server/scenarios
 import ./scenes {
   add_page, client, counts, create_job, hold, numbered, operator, start_job, with_server,
