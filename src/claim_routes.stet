@@ -9,7 +9,7 @@ import ./ledger { Claim }
 import ./pace
 import ./promises
 import ./record_keys { RecordKey }
-import ./state { database, Job, State }
+import ./state { database, JobSettings, State }
 import ./stretch { OutsideClaim, Stretch, Suspended }
 import ./worker_reports { FailedBatch, Progress, Report, Split }
 
@@ -55,84 +55,84 @@ fn ask_for_work(worker: Worker, request: Request, job: Str) -> Response {
   })
 }
 
-fn find_work(edit state: State, edit tx: Tx, name: Str) -> Answer {
-  claim state.has_same_records(old state), state.roster.keeps_suspensions(old state.roster)
+fn find_work(edit state: State, edit tx: Tx, job: Str) -> Answer {
+  claim state.differs_only_in_progress(old state), state.roster.keeps_suspensions(old state.roster)
 
   // The worker is told of just the claim that was saved for it, and how long that lasts.
-  claim if succeeds and result is :claimed(told) { told.is_saved(state, name, tx.user_id, tx.now) }
+  claim if succeeds and result is :claimed(told) { told.is_saved(state, job, tx.user_id, tx.now) }
 
   // Its keys are those of the records from its start to its end.
   claim if succeeds and result is :claimed(told) and (old state).is_valid() {
-    state.keys.are_from(name, told.start, told.end, told.keys)
+    state.keys.are_from(job, told.start, told.end, told.keys)
   }
 
-  job = error.found(state.jobs.get(name))
-  if not job.is_started { return :wait }
-  if state.is_finished(name) { return :finished }
+  settings = error.found(state.jobs.get(job))
+  if not settings.is_started { return :wait }
+  if state.is_finished(job) { return :finished }
 
-  end_lapsed_claims(edit state, edit tx, name)
-  if state.roster.is_suspended(name, tx.user_id) { return :wait }
-  if state.ledger.count_claims(name, tx.user_id) >= max_claims_per_worker {
+  end_lapsed_claims(edit state, edit tx, job)
+  if state.roster.is_suspended(job, tx.user_id) { return :wait }
+  if state.ledger.count_claims(job, tx.user_id) >= max_claims_per_worker {
     fail error.conflict("You hold too many claims.", code: "too_many_claims")
   }
 
-  waiting = state.ledger.next_waiting(name, tx.user_id) else {
-    ask_for_split(edit state, tx, name, job)
+  waiting = state.ledger.next_waiting(job, tx.user_id) else {
+    ask_for_split(edit state, tx, job, settings)
     return :wait
   }
 
-  :claimed(assign(edit state, edit tx, name, waiting))
+  :claimed(assign(edit state, edit tx, job, waiting))
 }
 
 // A claim only lapses when someone asks for work, so until then a late report still counts.
-fn end_lapsed_claims(edit state: State, edit tx: Tx, name: Str) {
-  claim state.has_same_records(old state)
+fn end_lapsed_claims(edit state: State, edit tx: Tx, job: Str) {
+  claim state.differs_only_in_progress(old state)
 
   // Silence adds to no streak, and suspends nobody.
   claim state.roster.has_same_streaks(old state.roster)
 
   // The caller's own are never left for later, since they would count toward its limit.
-  for held in state.ledger.claimed_by(name, tx.user_id) {
-    _ = end_if_lapsed(edit state, edit tx, name, held)
+  for held in state.ledger.claimed_by(job, tx.user_id) {
+    _ = end_if_lapsed(edit state, edit tx, job, held)
   }
 
   for _ in 0..max_lapses_per_request {
-    held = state.ledger.next_to_expire(name) else return
-    if not end_if_lapsed(edit state, edit tx, name, held) { return }
+    held = state.ledger.next_to_expire(job) else return
+    if not end_if_lapsed(edit state, edit tx, job, held) { return }
   }
 }
 
 // Returns false if the claim's lease still lasts.
-fn end_if_lapsed(edit state: State, edit tx: Tx, name: Str, held: Stretch) -> Bool {
-  claim state.has_same_records(old state), state.roster.has_same_streaks(old state.roster)
+fn end_if_lapsed(edit state: State, edit tx: Tx, job: Str, held: Stretch) -> Bool {
+  claim state.differs_only_in_progress(old state), state.roster.has_same_streaks(old state.roster)
 
   lease = held.lease()
   if tx.now < lease.expires_at { return false }
 
-  state.replace(name, held, held.lapse(), tx)
-  state.roster.count_lapse(name, lease.worker)
-  tx.log_after_commit("{lease.worker} went silent on {lease.done_to}..{held.end} of {name}")
+  state.replace(job, held, held.lapse(), tx)
+  state.roster.count_lapse(job, lease.worker)
+  tx.log_after_commit("{lease.worker} went silent on {lease.done_to}..{held.end} of {job}")
   true
 }
 
-fn assign(edit state: State, edit tx: Tx, name: Str, waiting: Stretch) -> Assignment {
-  proved require not state.roster.has_suspended(name, tx.user_id)
-  claim state.has_same_records(old state), state.roster.keeps_suspensions(old state.roster)
-  claim result.is_saved(state, name, tx.user_id, tx.now)
+fn assign(edit state: State, edit tx: Tx, job: Str, waiting: Stretch) -> Assignment {
+  proved require not state.roster.has_suspended(job, tx.user_id)
+  claim state.differs_only_in_progress(old state), state.roster.keeps_suspensions(old state.roster)
+  claim result.is_saved(state, job, tx.user_id, tx.now)
   claim if (old state).is_valid() {
-    state.keys.are_from(name, result.start, result.end, result.keys)
+    state.keys.are_from(job, result.start, result.end, result.keys)
   }
 
-  job = state.job(name)
+  settings = state.settings_of(job)
   start = waiting.start
-  var keys = state.keys.between(name, start, min(start + job.stretch_size, waiting.end))
+  var keys = state.keys.between(job, start, min(start + settings.stretch_size, waiting.end))
   keys.truncate(count_that_fit(keys))
 
   id = tx.new_id()
-  pieces = waiting.hand_out(id, tx.user_id, keys.size, tx.now, job.lease_seconds)
-  state.replace(name, waiting, pieces, tx)
-  state.roster.enroll(name, tx.user_id)
-  Assignment { id, start, end: pieces[0].end, lease_seconds: job.lease_seconds, keys }
+  pieces = waiting.hand_out(id, tx.user_id, keys.size, tx.now, settings.lease_seconds)
+  state.replace(job, waiting, pieces, tx)
+  state.roster.enroll(job, tx.user_id)
+  Assignment { id, start, end: pieces[0].end, lease_seconds: settings.lease_seconds, keys }
 }
 
 // Returns how many of the first keys one reply can carry.
@@ -146,10 +146,10 @@ fn count_that_fit(keys: [RecordKey]) -> Size {
   keys.size
 }
 
-fn ask_for_split(edit state: State, tx: Tx, name: Str, job: Job) {
-  patience = Duration.from_seconds(job.slow_seconds)
-  slowest = pace.claim_to_split(state.ledger.claimed_in(name), tx.now, patience) else return
-  state.replace(name, slowest, [slowest.want_split()], tx)
+fn ask_for_split(edit state: State, tx: Tx, job: Str, settings: JobSettings) {
+  patience = Duration.from_seconds(settings.slow_seconds)
+  slowest = pace.claim_to_split(state.ledger.claimed_in(job), tx.now, patience) else return
+  state.replace(job, slowest, [slowest.want_split()], tx)
 }
 
 data ClaimView is Json { id: Text, job: Text, done_to: Int, end: Int }
@@ -193,7 +193,7 @@ fn report_failure(worker: Worker, request: Request, id: Str, batch: FailedBatch)
 }
 
 fn take_report(edit state: State, tx: Tx, report: Report) -> Remaining {
-  claim state.has_same_records(old state), state.roster.keeps_suspensions(old state.roster)
+  claim state.differs_only_in_progress(old state), state.roster.keeps_suspensions(old state.roster)
 
   // Whatever the worker is told that it has left, it holds on a lease that has just been renewed.
   claim if succeeds and result.done_to < result.end {
@@ -230,7 +230,7 @@ fn take_report(edit state: State, tx: Tx, report: Report) -> Remaining {
   }
 
   Claim { job, stretch } = own_claim(state, tx, report.claim_id)
-  expires_at = state.job(job).renewed_end(stretch.lease(), tx.now)
+  expires_at = state.settings_of(job).renewed_end(stretch.lease(), tx.now)
 
   // If the report is refused further down, these counts are undone with the rest of the change.
   finished = stretch.newly_done(report.news.done_to()) catch e { fail refusal(e) }
@@ -251,7 +251,7 @@ fn take_report(edit state: State, tx: Tx, report: Report) -> Remaining {
       is_suspect = stretch.is_suspect(tx.user_id)
 
       // This comes first, since a failure that suspends its worker isn't held against the record.
-      state.roster.count_failure(job, tx.user_id, is_suspect, state.job(job).max_streak)
+      state.roster.count_failure(job, tx.user_id, is_suspect, state.settings_of(job).max_streak)
       suspended = Suspended {
         holder: state.roster.is_suspended(job, tx.user_id),
         earlier: stretch.first_failure is some(first)

@@ -6,7 +6,7 @@ import server/verbs { Verbs }
 import ./access { Operator }
 import ./record_keys { DuplicateKey, Position, RecordKey, RecordKeys }
 import ./roster { MaxStreak }
-import ./state { database, max_page_size, Job, JobName, PageSize, Seconds, State }
+import ./state { database, max_page_size, JobSettings, JobName, PageSize, Seconds, State }
 
 // This has room for a full page of the longest keys, even if JSON escapes every byte.
 pub const large_body = http.Options { max_body: 16 << 20, cpu: 5s }
@@ -34,14 +34,14 @@ fn create(operator: Operator, request: Request, new: NewJob) -> Response {
       fail error.conflict("A job has that name.", code: "name_taken")
     }
 
-    job = Job {
+    settings = JobSettings {
       stretch_size: new.stretch_size,
       lease_seconds: new.lease_seconds,
       slow_seconds: new.slow_seconds,
       max_streak: new.max_streak,
     }
 
-    state.jobs.insert(new.name, job)
+    state.jobs.insert(new.name, settings)
     Created(new).respond()
   })
 }
@@ -53,8 +53,8 @@ data Submitted is Json { records: Int }
 
 fn add_keys(operator: Operator, request: Request, job: Str, new: NewKeys) -> Response {
   // The keys are saved as they were sent, from the position that the request gave.
-  claim before RecordKeys.append(saved, name, keys) {
-    name == job and keys == new.keys and saved.key_count(job) == new.from
+  claim before RecordKeys.append(saved, to_job, keys) {
+    to_job == job and keys == new.keys and saved.key_count(job) == new.from
   }
 
   database.write(request, operator, (state, _) => {
@@ -78,13 +78,16 @@ fn add_keys(operator: Operator, request: Request, job: Str, new: NewKeys) -> Res
 
 fn start_job(operator: Operator, request: Request, job: Str) -> Response {
   database.write(request, operator, (state, _) => {
-    if not state.jobs.update(job, row => { row.is_started = true }) { fail error.not_found() }
+    if not state.jobs.update(job, settings => { settings.is_started = true }) {
+      fail error.not_found()
+    }
+
     http.empty(204)
   })
 }
 
 // A setting that's left out keeps its value.
-data Settings {
+data NewSettings {
   stretch_size: PageSize?,
   lease_seconds: Seconds?,
   slow_seconds: Seconds?,
@@ -95,10 +98,10 @@ data Settings {
       or slow_seconds is not none
       or max_streak is not none, "must have at least one setting"
 
-Settings is Json { null_is_none = false }
+NewSettings is Json { null_is_none = false }
 
-fn change_settings(operator: Operator, request: Request, job: Str, new: Settings) -> Response {
-  claim before apply_settings(_, name, settings) { name == job and settings == new }
+fn change_settings(operator: Operator, request: Request, job: Str, new: NewSettings) -> Response {
+  claim before apply_settings(_, to_job, applied) { to_job == job and applied == new }
 
   database.write(request, operator, (state, _) => {
     apply_settings(edit state, job, new)
@@ -106,8 +109,8 @@ fn change_settings(operator: Operator, request: Request, job: Str, new: Settings
   })
 }
 
-fn apply_settings(edit state: State, name: Str, new: Settings) {
-  claim succeeds == (old state).jobs.has(name)
+fn apply_settings(edit state: State, job: Str, new: NewSettings) {
+  claim succeeds == (old state).jobs.has(job)
   claim if fails { identical(state, old state) }
 
   // No record, worker or other job changes.
@@ -115,31 +118,31 @@ fn apply_settings(edit state: State, name: Str, new: Settings) {
     and identical(state.ledger, old state.ledger)
     and identical(state.roster, old state.roster)
   claim every other: Text {
-    if other != name { state.jobs.row(other) == (old state).jobs.row(other) }
+    if other != job { state.jobs.row(other) == (old state).jobs.row(other) }
   }
 
   // The job has each setting that was sent, and keeps the rest.
-  claim if (old state).jobs.row(name) is some(was) {
-    state.jobs.row(name) is some(job)
-      and job.stretch_size == (new.stretch_size else was.stretch_size)
-      and job.lease_seconds == (new.lease_seconds else was.lease_seconds)
-      and job.slow_seconds == (new.slow_seconds else was.slow_seconds)
-      and job.max_streak == (new.max_streak else was.max_streak)
-      and job.is_started == was.is_started
+  claim if (old state).jobs.row(job) is some(was) {
+    state.jobs.row(job) is some(settings)
+      and settings.stretch_size == (new.stretch_size else was.stretch_size)
+      and settings.lease_seconds == (new.lease_seconds else was.lease_seconds)
+      and settings.slow_seconds == (new.slow_seconds else was.slow_seconds)
+      and settings.max_streak == (new.max_streak else was.max_streak)
+      and settings.is_started == was.is_started
   }
 
-  state.jobs.put(name, new.applied_to(error.found(state.jobs.get(name))))
+  state.jobs.put(job, new.applied_to(error.found(state.jobs.get(job))))
 }
 
-fn Settings.applied_to(self, was: Job) -> Job {
-  var job = was
-  if @stretch_size is some(size) { job.stretch_size = size }
+fn NewSettings.applied_to(self, was: JobSettings) -> JobSettings {
+  var settings = was
+  if @stretch_size is some(size) { settings.stretch_size = size }
   if @lease_seconds is some(seconds) {
-    job.first_lease_seconds = was.lease_seconds_at_first()
-    job.lease_seconds = seconds
+    settings.first_lease_seconds = was.lease_seconds_at_first()
+    settings.lease_seconds = seconds
   }
 
-  if @slow_seconds is some(seconds) { job.slow_seconds = seconds }
-  if @max_streak is some(streak) { job.max_streak = streak }
-  job
+  if @slow_seconds is some(seconds) { settings.slow_seconds = seconds }
+  if @max_streak is some(streak) { settings.max_streak = streak }
+  settings
 }

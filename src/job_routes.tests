@@ -164,13 +164,13 @@ test "a finished job stays finished when its settings change, and a rerun goes b
 test "a claim that's older than changeable leases is renewed for what its job had at first" {
   now = Moment.epoch()
   older = stretch.Lease { id: "id", worker: "ann", done_to: 0, claimed_at: now, expires_at: now }
-  var job = Job { stretch_size: 1, lease_seconds: 60, slow_seconds: 1 }
-  expect job.renewed_end(older, now) == now + 60s
+  var settings = JobSettings { stretch_size: 1, lease_seconds: 60, slow_seconds: 1 }
+  expect settings.renewed_end(older, now) == now + 60s
 
   for (lease_seconds, renewal) in [(30, 60s), (90, 90s), (1, 60s)] {
-    new = Settings { stretch_size: none, lease_seconds, slow_seconds: none, max_streak: none }
-    job = new.applied_to(job)
-    expect job.renewed_end(older, now) == now + renewal
+    new = NewSettings { stretch_size: none, lease_seconds, slow_seconds: none, max_streak: none }
+    settings = new.applied_to(settings)
+    expect settings.renewed_end(older, now) == now + renewal
   }
 }
 

@@ -3,7 +3,7 @@
 import ./record_keys { RecordKey }
 import ./rerun_orders { RerunOrder }
 import ./roster { Roster }
-import ./state { Job }
+import ./state { JobSettings }
 import ./stretch { Lease, Stretch }
 import ./worker_reports { News, Report }
 
@@ -65,23 +65,24 @@ pub spec fn gives_full_lease(
   news: News?,
   caller: Str,
   now: Moment,
-  settings: Job?,
+  saved: JobSettings?,
 ) -> Bool {
   :claimed(lease) = piece.status else return true
   if whole.status is :claimed(was) and was.id == lease.id {
     if lease.worker != was.worker or lease.told_seconds != was.told_seconds { return false }
     if news is none { return lease.expires_at == was.expires_at }
-    return lease.worker == caller and settings is some(job) and is_renewed(lease, job, now)
+    return lease.worker == caller and saved is some(settings) and is_renewed(lease, settings, now)
   }
 
-  job = settings else return false
+  settings = saved else return false
   lease.worker == caller
-    and lease.told_seconds == job.lease_seconds
-    and lease.expires_at == now + Duration.from_seconds(job.lease_seconds)
+    and lease.told_seconds == settings.lease_seconds
+    and lease.expires_at == now + Duration.from_seconds(settings.lease_seconds)
 }
 
-pub spec fn is_renewed(lease: Lease, job: Job, now: Moment) -> Bool {
-  lease.expires_at == now + Duration.from_seconds(max(seconds_told(lease, job), job.lease_seconds))
+pub spec fn is_renewed(lease: Lease, settings: JobSettings, now: Moment) -> Bool {
+  lease.expires_at
+    == now + Duration.from_seconds(max(seconds_told(lease, settings), settings.lease_seconds))
 }
 
 // Whatever the settings have become, a worker that counts from its report, by the length that came
@@ -91,18 +92,18 @@ pub spec fn lasts_as_told(
   piece: Stretch,
   news: News?,
   now: Moment,
-  settings: Job?,
+  saved: JobSettings?,
 ) -> Bool {
   :claimed(was) = whole.status else return true
   :claimed(lease) = piece.status else return true
   news is none
-    or (settings is some(job)
-      and lease.expires_at >= now + Duration.from_seconds(seconds_told(was, job)))
+    or (saved is some(settings)
+      and lease.expires_at >= now + Duration.from_seconds(seconds_told(was, settings)))
 }
 
 // Returns the `lease_seconds` that came with a claim.
-spec fn seconds_told(lease: Lease, job: Job) -> Int {
-  lease.told_seconds else job.first_lease_seconds else job.lease_seconds
+spec fn seconds_told(lease: Lease, settings: JobSettings) -> Int {
+  lease.told_seconds else settings.first_lease_seconds else settings.lease_seconds
 }
 
 // A record is done exactly when it was already, or the worker that holds it says so.

@@ -52,7 +52,7 @@ fn rerun(operator: Operator, request: Request, job: Str, fixed: Rerun) -> Respon
 
 // `index` is where the order's key was in the request.
 fn put_back(edit state: State, tx: Tx, order: RerunOrder, index: Int) {
-  claim state.has_same_records(old state)
+  claim state.differs_only_in_progress(old state)
 
   :with_key(key) = order.wanted else panic("the order is for a key")
   position = state.keys.position_of(order.job, key)
@@ -82,7 +82,7 @@ fn rerun_worker(operator: Operator, request: Request, job: Str, name: WithSlashe
 }
 
 fn put_back_spoiled(edit state: State, tx: Tx, order: RerunOrder, position: Int) {
-  claim state.has_same_records(old state)
+  claim state.differs_only_in_progress(old state)
 
   :failed_on(worker) = order.wanted else panic("the order is for a worker")
   stretch = state.ledger.stretch_at(order.job, position)

@@ -24,9 +24,11 @@ pub const max_page_size = 5_000
 pub type PageSize = Int where 1 <= it <= max_page_size
 pub type Seconds = Int where 1 <= it <= 86_400
 
-pub data Job {
+// What an operator has decided about a job. Throughout the code, `job` is a job's name, and
+// `settings` is one of these.
+pub data JobSettings {
   stretch_size: PageSize,     // the most records in one claim
-  lease_seconds: Seconds,     // how long a claim lasts after its worker's latest report
+  lease_seconds: Seconds,     // how long a new claim's lease lasts, and the least for a renewal
   slow_seconds: Seconds,      // how long a claim lasts before it can count as slow
   is_started: Bool = false,   // Keys are added before the start, and claimed after it.
   max_streak: MaxStreak = 0,  // This default is for jobs that are older than the setting.
@@ -35,17 +37,19 @@ pub data Job {
   first_lease_seconds: Seconds? = none,
 }
 
-pub fn Job.lease_seconds_at_first(self) -> Seconds { @first_lease_seconds else @lease_seconds }
+pub fn JobSettings.lease_seconds_at_first(self) -> Seconds {
+  @first_lease_seconds else @lease_seconds
+}
 
 // Returns when a lease ends if it's renewed now. A worker is told the length only with its claim,
 // and counts on it at each renewal, so the job's setting can lengthen a lease but not shorten it.
-pub fn Job.renewed_end(self, lease: Lease, now: Moment) -> Moment {
+pub fn JobSettings.renewed_end(self, lease: Lease, now: Moment) -> Moment {
   told = lease.told_seconds else @lease_seconds_at_first()
   now + Duration.from_seconds(max(told, @lease_seconds))
 }
 
 pub type State {
-  pub jobs: store.Table<Text, Job> = store.Table(),  // by name
+  pub jobs: store.Table<Text, JobSettings> = store.Table(),  // by job
   pub keys: RecordKeys = RecordKeys(),
   pub ledger: Ledger = Ledger(),
   pub roster: Roster = Roster(),
@@ -54,13 +58,15 @@ pub type State {
 
 pub State is store.Tables
 
-// Returns a job that's known to exist, such as a claim's.
-pub fn State.job(self, name: Str) -> Job { @jobs.get(name) else panic("a job is never removed") }
+// Returns the settings of a job that's known to exist, such as a claim's.
+pub fn State.settings_of(self, job: Str) -> JobSettings {
+  @jobs.get(job) else panic("a job is never removed")
+}
 
-pub fn State.is_finished(self, name: Str) -> Bool {
-  @job(name).is_started
-    and @ledger.count(name, :waiting) == 0
-    and @ledger.count(name, :claimed) == 0
+pub fn State.is_finished(self, job: Str) -> Bool {
+  @settings_of(job).is_started
+    and @ledger.count(job, :waiting) == 0
+    and @ledger.count(job, :claimed) == 0
 }
 
 // Puts pieces in a stretch's place. This is the only way that a record's state changes, so every
@@ -105,7 +111,7 @@ pub fn State.replace(
     promises.gives_full_lease(whole, piece, news, tx.user_id, tx.now, settings)
   }
 
-  claim @has_same_records(old self)
+  claim @differs_only_in_progress(old self)
   claim identical(@roster, old @roster)
   claim every piece in pieces { @ledger.stretch_from(job, piece.start) == piece }
   claim @ledger.has_only_put(old @ledger, job, pieces)
@@ -136,13 +142,13 @@ pub State is saved_state.Stored {
     kept_keys = tx.keeps_rule("a submitted key never changes", keys.extends(before.keys))
     proved require kept_keys
 
-    all_remain = jobs.all_changes(before.jobs, (_, _, job) => job is not none)
+    all_remain = jobs.all_changes(before.jobs, (_, _, settings) => settings is not none)
     kept_jobs = tx.keeps_rule("a job is never removed", all_remain)
     proved require kept_jobs
 
     // The workers of older claims were told this, and count on it at each renewal.
-    same_leases = jobs.all_changes(before.jobs, (_, was, job) => {
-      was is none or was?.lease_seconds_at_first() == job?.lease_seconds_at_first()
+    same_leases = jobs.all_changes(before.jobs, (_, was, settings) => {
+      was is none or was?.lease_seconds_at_first() == settings?.lease_seconds_at_first()
     })
 
     kept_leases = tx.keeps_rule("a job's first lease_seconds is never forgotten", same_leases)
@@ -169,9 +175,9 @@ pub State is saved_state.Stored {
 // State.rules proves that every change keeps this true.
 pub spec fn State.is_valid(self) -> Bool { @ledger.is_whole() and @has_key_for_each_record() }
 
-// Whether only stretches and workers have changed since `before`, and each record is still there
-// once.
-pub spec fn State.has_same_records(self, before: State) -> Bool {
+// Whether only records' states and workers' standings have changed since `before`. The jobs and
+// keys are the same, and each record is still there once.
+pub spec fn State.differs_only_in_progress(self, before: State) -> Bool {
   identical(@jobs, before.jobs)
     and identical(@keys, before.keys)
     and every job: Text { @ledger.record_count(job) == before.ledger.record_count(job) }
@@ -180,9 +186,9 @@ pub spec fn State.has_same_records(self, before: State) -> Bool {
 
 // Whether each job that was there `before` has the settings that it had then.
 spec fn State.has_same_settings(self, before: State) -> Bool {
-  every name: Text {
-    if before.jobs.row(name) is some(was) and @jobs.row(name) is some(job) {
-      job == Job { ..was, is_started: job.is_started }
+  every job: Text {
+    if before.jobs.row(job) is some(was) and @jobs.row(job) is some(settings) {
+      settings == JobSettings { ..was, is_started: settings.is_started }
     }
   }
 }

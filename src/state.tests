@@ -14,20 +14,20 @@ test "a submitted key never changes" {
 
 test "a job is never removed" {
   var with_job = State {}
-  with_job.jobs.insert("j", Job { stretch_size: 1, lease_seconds: 1, slow_seconds: 1 })
+  with_job.jobs.insert("j", JobSettings { stretch_size: 1, lease_seconds: 1, slow_seconds: 1 })
   expect is_allowed(State {}, with_job) and not is_allowed(with_job, State {})
 }
 
 test "a job can be started, and its lease_seconds changed if the first is remembered" {
   var before = State {}
-  before.jobs.insert("j", Job { stretch_size: 1, lease_seconds: 5, slow_seconds: 1 })
+  before.jobs.insert("j", JobSettings { stretch_size: 1, lease_seconds: 5, slow_seconds: 1 })
   var started = copy before, shorter = copy before
-  _ = started.jobs.update("j", job => { job.is_started = true })
-  _ = shorter.jobs.update("j", job => { job.lease_seconds = 4 })
+  _ = started.jobs.update("j", settings => { settings.is_started = true })
+  _ = shorter.jobs.update("j", settings => { settings.lease_seconds = 4 })
   expect is_allowed(before, started) and not is_allowed(before, shorter)
 
   var remembering = copy shorter
-  _ = remembering.jobs.update("j", job => { job.first_lease_seconds = 5 })
+  _ = remembering.jobs.update("j", settings => { settings.first_lease_seconds = 5 })
   expect is_allowed(before, remembering) and not is_allowed(remembering, shorter)
 }
 

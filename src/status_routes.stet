@@ -5,7 +5,7 @@ import server/http { Request, SignedIn }
 import server/verbs { Verbs }
 import ./access { Operator }
 import ./record_keys { RecordKey }
-import ./state { database, Job, PageSize, State }
+import ./state { database, JobSettings, PageSize, State }
 import ./stretch { Failure, RecordState, Stretch }
 
 pub fn add_routes(edit router: http.Router<Text>) {
@@ -35,22 +35,22 @@ data JobView is Json {
   suspended: Int,  // workers
 }
 
-fn JobView.of(state: State, name: Str, job: Job) -> JobView {
+fn JobView.of(state: State, job: Str, settings: JobSettings) -> JobView {
   JobView {
-    name,
-    stretch_size: job.stretch_size,
-    lease_seconds: job.lease_seconds,
-    slow_seconds: job.slow_seconds,
-    max_streak: job.max_streak,
-    is_started: job.is_started,
-    is_finished: state.is_finished(name),
-    records: state.ledger.size(name),
-    waiting: state.ledger.count(name, :waiting),
-    claimed: state.ledger.count(name, :claimed),
-    done: state.ledger.count(name, :done),
-    set_aside: state.ledger.count(name, :set_aside),
-    stuck: state.ledger.count_stuck(name),
-    suspended: state.roster.count_suspended(name),
+    name: job,
+    stretch_size: settings.stretch_size,
+    lease_seconds: settings.lease_seconds,
+    slow_seconds: settings.slow_seconds,
+    max_streak: settings.max_streak,
+    is_started: settings.is_started,
+    is_finished: state.is_finished(job),
+    records: state.ledger.size(job),
+    waiting: state.ledger.count(job, :waiting),
+    claimed: state.ledger.count(job, :claimed),
+    done: state.ledger.count(job, :done),
+    set_aside: state.ledger.count(job, :set_aside),
+    stuck: state.ledger.count_stuck(job),
+    suspended: state.roster.count_suspended(job),
   }
 }
 
@@ -59,7 +59,7 @@ data JobPage is Json { jobs: List<JobView>, next: Text? }
 fn list_jobs(_: SignedIn<Text>, request: Request, paging: Paging) -> JobPage {
   database.read(request, state => {
     page = state.jobs.all()
-      .page(paging.cursor, paging.limit, (name, job) => some(JobView.of(state, name, job)))
+      .page(paging.cursor, paging.limit, (job, settings) => some(JobView.of(state, job, settings)))
     JobPage { jobs: page.items, next: page.next }
   })
 }

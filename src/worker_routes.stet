@@ -11,7 +11,7 @@ import ./state { database }
 pub fn add_routes(edit router: http.Router<Text>) {
   router.read("GET /jobs/:job/workers", list)
 
-  // A worker's name may have a slash.
+  // `:name` is a worker's name, which may have a slash.
   router.write("POST /jobs/:job/workers/:name*/suspend", suspend)
   router.write("POST /jobs/:job/workers/:name*/resume", resume)
 }
@@ -33,14 +33,14 @@ fn list(_: Operator, request: Request, job: Str, paging: Paging) -> WorkerPage {
     if not state.jobs.has(job) { fail error.not_found() }
 
     page = state.roster.page(job, paging.cursor, paging.limit)
-    workers = page.items.map(((name, standing)) => {
+    workers = page.items.map(((worker, standing)) => {
       WorkerView {
-        name,
+        name: worker,
         is_suspended: standing.is_suspended,
         done: standing.done,
         failures: standing.failures,
         streak: standing.streak,
-        set_aside: state.ledger.count_set_aside_by(job, name),
+        set_aside: state.ledger.count_set_aside_by(job, worker),
         lapses: standing.lapses,
       }
     })
