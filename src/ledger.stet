@@ -7,7 +7,7 @@ import ./stretch { RecordState, Stretch }
 
 data StretchIndexes {
   state: store.Index<(Text, Text)>,  // by job and RecordState, with a total of the records in each
-  waiting: store.Index<(Text, Int, Text)>,  // by job, lapses and who it failed on alone, or ""
+  waiting: store.Index<(Text, Int, Text)>,  // by job, demotions and who it failed on alone, or ""
   worker: store.Index<(Text, Text)>,  // by worker and job
   lease_id: store.Index<Text>,
   expiry: store.Index<(Text, Moment)>,      // by job and the end of the lease
@@ -30,7 +30,7 @@ StretchIndexes is store.Indexes<(Text, Int), Stretch> {
     if stretch.is_stuck() { @stuck.add(job) }
 
     match stretch.status {
-      :waiting => @waiting.add((job, stretch.lapses, stretch.first_failure?.worker else ""))
+      :waiting => @waiting.add((job, stretch.demotions, stretch.first_failure?.worker else ""))
       :claimed(lease) => {
         @worker.add((lease.worker, job))
         @lease_id.add_unique(lease.id)
@@ -179,26 +179,26 @@ pub fn Ledger.find_claim(self, id: Str, worker: Str) -> Claim? {
   Claim { job, stretch }
 }
 
-// Returns a stretch that this worker hasn't failed on. Those with the fewest lapses come first, so
-// that a record which kills its workers can't keep them from the others.
+// Returns a stretch that this worker hasn't failed on. Those with the fewest demotions come first,
+// so that a record which kills its workers can't keep them from the others.
 pub fn Ledger.next_waiting(self, job: Str, worker: Str) -> Stretch? {
   var fewest = 0
   loop {
     row = try @stretches.all_by(it => it.waiting).under(job).from((job, fewest)).first()
-    lapses = row.value().lapses
-    if @next_with_lapses(job, lapses, worker) is some(stretch) { return stretch }
-    fewest = lapses + 1
+    demotions = row.value().demotions
+    if @next_with_demotions(job, demotions, worker) is some(stretch) { return stretch }
+    fewest = demotions + 1
   }
 }
 
 // A record that needs a second opinion comes first, so that the operator hears of it early, and
 // then the rest in order.
-fn Ledger.next_with_lapses(self, job: Str, lapses: Int, worker: Str) -> Stretch? {
+fn Ledger.next_with_demotions(self, job: Str, demotions: Int, worker: Str) -> Stretch? {
   // The two ranges leave out the worker's own failures, of which a broken worker may have millions.
-  unfailed = (job, lapses, "")
-  own = (job, lapses, worker)
+  unfailed = (job, demotions, "")
+  own = (job, demotions, worker)
   earlier = @stretches.all_by(it => it.waiting).after(unfailed).before(own)
-  later = @stretches.all_by(it => it.waiting).under((job, lapses)).after(own)
+  later = @stretches.all_by(it => it.waiting).under((job, demotions)).after(own)
   untried = @stretches.all_with_key(it => it.waiting, unfailed)
   earlier.first()?.value() else later.first()?.value() else untried.first()?.value()
 }

@@ -7,11 +7,13 @@ pub type MaxStreak = Int where 0 <= it <= 1_000_000
 
 pub data Standing {
   is_suspended: Bool = false,
-  done: Size = 0,      // records that it has reported done
+  done: Size = 0,  // records that it has reported done
   failures: Size = 0,  // failed batches that it has reported
-  streak: Size = 0,    // failures that it's blamed for since it finished a record or was resumed
-  lapses: Size = 0,    // its claims that have lapsed
+  streak: Size = 0,  // failures that it's blamed for since it finished a record or was resumed
+  lapsed_claims: Size = 0,  // which the list of workers shows as `lapses`
 }
+
+pub Standing is store.Row { lapsed_claims as "lapses" }
 
 data StandingIndexes { suspended: store.Index<Text> }  // by job
 
@@ -84,7 +86,7 @@ pub fn Roster.count_lapse(edit self, job: Str, worker: Str) {
   claim @has_same_streaks(old self)
 
   var standing = @standing(job, worker)
-  standing.lapses += 1
+  standing.lapsed_claims += 1
   @standings.put((job, worker), standing)
 }
 

@@ -1,6 +1,7 @@
 // A stretch is a run of neighboring records that are treated alike. Whatever happens to one is a
 // pure function here, which returns the pieces that take its place in the ledger.
 import json { Json }
+import server/store
 import ./promises
 import ./record_keys { Position }
 import ./state { Seconds }
@@ -27,7 +28,8 @@ pub type Reason = Text where it.size <= 4_096
 // A worker's report that a record failed when it was tried alone.
 pub data Failure is Json { worker: Text, reason: Reason }
 
-// How many claims of one record alone have lapsed, and who held the latest.
+// How many claims of one record alone have lapsed, and who held the latest. The list of stuck
+// records shows these as `lapses` and `last_worker`.
 pub data LoneLapses { count: Size, last_worker: Text }
 
 // A record that's set aside has its second failure here.
@@ -39,8 +41,9 @@ pub data Stretch {
   end: Position,
   status: Status,
   first_failure: Failure? = none,
-  // How many claims on these records have lapsed. A reported failure may reset it.
-  lapses: Size = 0,
+  // How often a lapse has sent these records behind other work. A failure resets it for every
+  // record that goes back to waiting, even those after the failed batch, and so does a rerun.
+  demotions: Size = 0,
   lone_lapses: LoneLapses? = none,  // Only a rerun clears these.
   was_rerun: Bool = false,          // This is never cleared.
 }
@@ -49,6 +52,8 @@ pub data Stretch {
     and (lone_lapses is none or end - start == 1)
     and (not was_rerun or end - start == 1)
     and fits(status, start, end, first_failure)
+
+pub Stretch is store.Row { demotions as "lapses" }
 
 fn fits(status: Status, start: Position, end: Position, first_failure: Failure?) -> Bool {
   match status {
@@ -150,7 +155,7 @@ pub fn Stretch.hand_out(
   expires_at = now + Duration.from_seconds(told_seconds)
   lease = Lease { id, worker, done_to: @start, claimed_at: now, expires_at, told_seconds }
   var pieces: List<Stretch> = [Stretch { ..self, end, status: :claimed(lease) }]
-  add_part(edit pieces, end, @end, :waiting, @lapses)
+  add_part(edit pieces, end, @end, :waiting, @demotions)
   pieces
 }
 
@@ -292,17 +297,17 @@ pub fn Stretch.lapse(self) -> List<Stretch> {
   claim all_are(result, @lease().done_to, @end, :waiting)
   claim every piece in result { piece.first_failure == @first_failure }
 
-  lapses = @lapses + 1
+  demotions = @demotions + 1
   if @size() == 1 {
     count = (@lone_lapses?.count else 0) + 1
     lone_lapses = LoneLapses { count, last_worker: @lease().worker }
-    return [Stretch { ..self, status: :waiting, lapses, lone_lapses }]
+    return [Stretch { ..self, status: :waiting, demotions, lone_lapses }]
   }
 
   done_to = @lease().done_to
   var pieces = List<Stretch>()
   add_part(edit pieces, @start, done_to, :done)
-  add_halves(edit pieces, done_to, @end, lapses)
+  add_halves(edit pieces, done_to, @end, demotions)
   pieces
 }
 
@@ -315,7 +320,7 @@ pub fn Stretch.rerun(self) -> Stretch {
     start: @start,
     end: @end,
     status: :waiting,
-    lapses: 0,
+    demotions: 0,
     lone_lapses: none,
     was_rerun: true,
   }
@@ -347,10 +352,10 @@ fn Stretch.outside_claim(self) -> OutsideClaim {
 }
 
 // A claim never spans two stretches, so the halves are tried apart.
-fn add_halves(edit pieces: List<Stretch>, start: Position, end: Position, lapses: Size = 0) {
+fn add_halves(edit pieces: List<Stretch>, start: Position, end: Position, demotions: Size = 0) {
   middle = start + (end - start) / 2
-  add_part(edit pieces, start, middle, :waiting, lapses)
-  add_part(edit pieces, middle, end, :waiting, lapses)
+  add_part(edit pieces, start, middle, :waiting, demotions)
+  add_part(edit pieces, middle, end, :waiting, demotions)
 }
 
 // Adds the records from `start` to `end` as a piece, unless there are none.
@@ -359,9 +364,9 @@ fn add_part(
   start: Position,
   end: Position,
   status: Status,
-  lapses: Size = 0,
+  demotions: Size = 0,
 ) {
-  if start < end { pieces.push(Stretch { start, end, status, lapses }) }
+  if start < end { pieces.push(Stretch { start, end, status, demotions }) }
 }
 
 spec fn Stretch.has_failed_elsewhere(self, worker: Str) -> Bool {

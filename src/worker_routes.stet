@@ -41,7 +41,7 @@ fn list(_: Operator, request: Request, job: Str, paging: Paging) -> WorkerPage {
         failures: standing.failures,
         streak: standing.streak,
         set_aside: state.ledger.count_set_aside_by(job, worker),
-        lapses: standing.lapses,
+        lapses: standing.lapsed_claims,
       }
     })
 
