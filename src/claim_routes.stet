@@ -9,6 +9,7 @@ import ./ledger { Claim }
 import ./pace
 import ./promises
 import ./record_keys { RecordKey }
+import ./requests { check_job }
 import ./state { database, JobSettings, State }
 import ./stretch { OutsideClaim, Stretch, Suspended }
 import ./worker_reports { FailedBatch, Progress, Report, Split }
@@ -66,7 +67,8 @@ fn find_work(edit state: State, edit tx: Tx, job: Str) -> Answer {
     state.keys.are_from(job, told.start, told.end, told.keys)
   }
 
-  settings = error.found(state.jobs.get(job))
+  check_job(state, job)
+  settings = state.settings_of(job)
   if not settings.is_started { return :wait }
   if state.is_finished(job) { return :finished }
 

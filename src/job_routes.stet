@@ -4,14 +4,10 @@ import json { Json }
 import server/http { Created, Reply, Request, Response }
 import server/verbs { Verbs }
 import ./access { Operator }
-import ./record_keys { DuplicateKey, Position, RecordKey, RecordKeys }
+import ./record_keys { DuplicateKey, Position, RecordKeys }
+import ./requests { check_job, large_body, KeyPage }
 import ./roster { MaxStreak }
-import ./state { database, max_page_size, JobSettings, JobName, PageSize, Seconds, State }
-
-// This has room for a full page of the longest keys, even if JSON escapes every byte.
-pub const large_body = http.Options { max_body: 16 << 20, cpu: 5s }
-
-pub type KeyPage = List<RecordKey> where 1 <= it.size <= max_page_size
+import ./state { database, JobName, JobSettings, PageSize, Seconds, State }
 
 pub fn add_routes(edit router: http.Router<Text>) {
   router.write("POST /jobs", create)
@@ -58,7 +54,8 @@ fn add_keys(operator: Operator, request: Request, job: Str, new: NewKeys) -> Res
   }
 
   database.write(request, operator, (state, _) => {
-    if error.found(state.jobs.get(job)).is_started {
+    check_job(state, job)
+    if state.settings_of(job).is_started {
       fail error.conflict("The job has started.", code: "already_started")
     }
 
@@ -78,10 +75,8 @@ fn add_keys(operator: Operator, request: Request, job: Str, new: NewKeys) -> Res
 
 fn start_job(operator: Operator, request: Request, job: Str) -> Response {
   database.write(request, operator, (state, _) => {
-    if not state.jobs.update(job, settings => { settings.is_started = true }) {
-      fail error.not_found()
-    }
-
+    check_job(state, job)
+    state.jobs.put(job, JobSettings { ..state.settings_of(job), is_started: true })
     http.empty(204)
   })
 }
@@ -131,7 +126,8 @@ fn apply_settings(edit state: State, job: Str, new: NewSettings) {
       and settings.is_started == was.is_started
   }
 
-  state.jobs.put(job, new.applied_to(error.found(state.jobs.get(job))))
+  check_job(state, job)
+  state.jobs.put(job, new.applied_to(state.settings_of(job)))
 }
 
 fn NewSettings.applied_to(self, was: JobSettings) -> JobSettings {

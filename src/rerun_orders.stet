@@ -2,8 +2,8 @@
 // one up, so the promises can take it as the operator's own word.
 import json { Json }
 import ./access { Operator }
-import ./job_routes { KeyPage }
 import ./record_keys { RecordKey }
+import ./requests { KeyPage }
 
 pub data Rerun is Json { keys: KeyPage }
 

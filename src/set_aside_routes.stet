@@ -5,9 +5,8 @@ import server/http { Request, Response, WithSlashes }
 import server/saved_state { Tx }
 import server/verbs { Verbs }
 import ./access { Operator }
-import ./job_routes { large_body }
 import ./record_keys { RecordKey }
-import ./status_routes { Paging }
+import ./requests { check_job, large_body, Paging }
 import ./rerun_orders { Rerun, RerunOrder }
 import ./state { database, max_page_size, State }
 import ./stretch { Failure }
@@ -25,7 +24,7 @@ data BadRecords is Json { records: List<BadRecord>, next: Text? }
 
 fn list(_: Operator, request: Request, job: Str, paging: Paging) -> BadRecords {
   database.read(request, state => {
-    if not state.jobs.has(job) { fail error.not_found() }
+    check_job(state, job)
 
     page = state.ledger.page(job, :set_aside, paging.cursor, paging.limit)
     records = page.items.map(one => {
@@ -43,7 +42,7 @@ fn list(_: Operator, request: Request, job: Str, paging: Paging) -> BadRecords {
 fn rerun(operator: Operator, request: Request, job: Str, fixed: Rerun) -> Response {
   orders = rerun_orders.orders_in(operator, job, fixed)
   database.write(request, operator, (state, tx) => {
-    if not state.jobs.has(job) { fail error.not_found() }
+    check_job(state, job)
 
     for index, order in orders { put_back(edit state, tx, order, index) }
     http.empty(204)
@@ -72,7 +71,7 @@ data PutBack is Json { rerun: Int, left: Int }
 fn rerun_worker(operator: Operator, request: Request, job: Str, name: WithSlashes) -> Response {
   order = rerun_orders.order_for_worker(operator, job, name.text)
   database.write(request, operator, (state, tx) => {
-    if not state.jobs.has(job) { fail error.not_found() }
+    check_job(state, job)
 
     positions = state.ledger.set_aside_by(job, name.text, max_page_size)
     for position in positions { put_back_spoiled(edit state, tx, order, position) }

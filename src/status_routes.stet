@@ -5,7 +5,8 @@ import server/http { Request, SignedIn }
 import server/verbs { Verbs }
 import ./access { Operator }
 import ./record_keys { RecordKey }
-import ./state { database, JobSettings, PageSize, State }
+import ./requests { check_job, Paging }
+import ./state { database, JobSettings, State }
 import ./stretch { Failure, RecordState, Stretch }
 
 pub fn add_routes(edit router: http.Router<Text>) {
@@ -15,8 +16,6 @@ pub fn add_routes(edit router: http.Router<Text>) {
   router.read("GET /jobs/:job/stretches/:state", list_stretches)
   router.read("GET /jobs/:job/stuck", list_stuck)
 }
-
-pub data Paging is http.Query { cursor: Text = "", limit: PageSize = 100 }
 
 data JobView is Json {
   name: Text,
@@ -65,7 +64,10 @@ fn list_jobs(_: SignedIn<Text>, request: Request, paging: Paging) -> JobPage {
 }
 
 fn show_job(_: SignedIn<Text>, request: Request, job: Str) -> JobView {
-  database.read(request, state => JobView.of(state, job, error.found(state.jobs.get(job))))
+  database.read(request, state => {
+    check_job(state, job)
+    JobView.of(state, job, state.settings_of(job))
+  })
 }
 
 data WantedRecord is http.Query { key: RecordKey }
@@ -105,7 +107,7 @@ fn list_stretches(
   paging: Paging,
 ) -> StretchPage {
   database.read(request, saved => {
-    if not saved.jobs.has(job) { fail error.not_found() }
+    check_job(saved, job)
 
     page = saved.ledger.page(job, state, paging.cursor, paging.limit)
     stretches = page.items.map(stretch => {
@@ -133,7 +135,7 @@ data StuckRecords is Json { records: List<StuckRecord>, next: Text? }
 
 fn list_stuck(_: Operator, request: Request, job: Str, paging: Paging) -> StuckRecords {
   database.read(request, state => {
-    if not state.jobs.has(job) { fail error.not_found() }
+    check_job(state, job)
 
     page = state.ledger.stuck_page(job, paging.cursor, paging.limit)
     records = page.items.map(one => {

@@ -4,7 +4,7 @@ import json { Json }
 import server/http { Request, Response, WithSlashes }
 import server/verbs { Verbs }
 import ./access { Operator }
-import ./status_routes { Paging }
+import ./requests { check_job, Paging }
 import ./roster { Roster }
 import ./state { database }
 
@@ -30,7 +30,7 @@ data WorkerPage is Json { workers: List<WorkerView>, next: Text? }
 
 fn list(_: Operator, request: Request, job: Str, paging: Paging) -> WorkerPage {
   database.read(request, state => {
-    if not state.jobs.has(job) { fail error.not_found() }
+    check_job(state, job)
 
     page = state.roster.page(job, paging.cursor, paging.limit)
     workers = page.items.map(((worker, standing)) => {
