@@ -9,7 +9,7 @@ import ./record_keys { RecordKey }
 import ./requests { check_job, large_body, Paging }
 import ./rerun_orders { Rerun, RerunOrder }
 import ./state { database, max_page_size, State }
-import ./stretch { Failure }
+import ./stretch { Failure, Stretch }
 
 pub fn add_routes(edit router: http.Router<Text>) {
   router.read("GET /jobs/:job/set-aside", list)
@@ -44,26 +44,24 @@ fn rerun(operator: Operator, request: Request, job: Str, fixed: Rerun) -> Respon
   database.write(request, operator, (state, tx) => {
     check_job(state, job)
 
-    for index, order in orders { put_back(edit state, tx, order, index) }
+    for index, order in orders {
+      put_back(edit state, tx, order, find_set_aside(state, job, fixed.keys[index], index))
+    }
+
     http.empty(204)
   })
 }
 
-// `index` is where the order's key was in the request.
-fn put_back(edit state: State, tx: Tx, order: RerunOrder, index: Int) {
-  claim state.differs_only_in_progress(old state)
-
-  :with_key(key) = order.wanted else panic("the order is for a key")
-  position = state.keys.position_of(order.job, key)
+// `index` is where the key was in the request.
+fn find_set_aside(state: State, job: Str, key: Str, index: Int) -> Stretch {
+  position = state.keys.position_of(job, key)
     else fail error.conflict("The job doesn't have keys[{index}].", code: "unknown_key")
-  stretch = state.ledger.stretch_at(order.job, position)
+  stretch = state.ledger.stretch_at(job, position)
   if stretch.status is not :set_aside(_) {
     fail error.conflict("keys[{index}] isn't set aside.", code: "not_set_aside")
   }
 
-  // A proof can't see into the index of keys.
-  if state.keys.at(order.job, stretch.start) != key { panic("a key finds its own record") }
-  state.replace(order.job, stretch, [stretch.rerun()], tx, order: order)
+  stretch
 }
 
 data PutBack is Json { rerun: Int, left: Int }
@@ -74,22 +72,25 @@ fn rerun_worker(operator: Operator, request: Request, job: Str, name: WithSlashe
     check_job(state, job)
 
     positions = state.ledger.set_aside_by(job, name.text, max_page_size)
-    for position in positions { put_back_spoiled(edit state, tx, order, position) }
+    for position in positions {
+      put_back(edit state, tx, order, state.ledger.stretch_at(job, position))
+    }
+
     left = state.ledger.count_set_aside_by(job, name.text)
     http.json_of(200, PutBack { rerun: positions.size, left })
   })
 }
 
-fn put_back_spoiled(edit state: State, tx: Tx, order: RerunOrder, position: Int) {
+// Puts a set-aside record back to wait.
+fn put_back(edit state: State, tx: Tx, order: RerunOrder, stretch: Stretch) {
   claim state.differs_only_in_progress(old state)
 
-  :failed_on(worker) = order.wanted else panic("the order is for a worker")
-  stretch = state.ledger.stretch_at(order.job, position)
-
-  // A proof can't see into the index of workers.
-  if not stretch.failures().any(failure => failure.worker == worker) {
-    panic("a worker finds just the records that failed on it")
+  // A proof can't see into the index that found the record.
+  is_wanted = match order.wanted {
+    :with_key(key) => state.keys.at(order.job, stretch.start) == key
+    :failed_on(worker) => stretch.failures().any(failure => failure.worker == worker)
   }
 
+  if not is_wanted { panic("an order finds just the records that it names") }
   state.replace(order.job, stretch, [stretch.rerun()], tx, order: order)
 }
