@@ -1,18 +1,15 @@
-// The routes by which workers get work and report on it.
+// The routes by which workers get work, and see what they hold.
 import error
 import json { Json }
 import server/http { Request, Response }
 import server/saved_state { Tx }
 import server/verbs { Verbs }
 import ./access { Worker }
-import ./ledger { Claim }
 import ./pace
-import ./promises
 import ./record_keys { RecordKey }
 import ./requests { check_job }
 import ./state { database, JobSettings, State }
-import ./stretch { OutsideClaim, Stretch, Suspended }
-import ./worker_reports { FailedBatch, Progress, Report, Split }
+import ./stretch { Stretch }
 
 // This stops a worker that's stuck in a loop from claiming a whole job.
 const max_claims_per_worker = 100
@@ -29,9 +26,6 @@ const max_key_bytes_per_claim = max_reply_bytes - 256
 pub fn add_routes(edit router: http.Router<Text>) {
   router.write("POST /jobs/:job/claims", ask_for_work)
   router.read("GET /claims", list_claims)
-  router.write("POST /claims/:id/progress", report_progress)
-  router.write("POST /claims/:id/split", confirm_split)
-  router.write("POST /claims/:id/failure", report_failure)
 }
 
 data Assignment { id: Text, start: Int, end: Int, lease_seconds: Int, keys: List<RecordKey> }
@@ -166,115 +160,4 @@ fn list_claims(worker: Worker, request: Request) -> Claims {
   })
 
   Claims { claims }
-}
-
-// What the worker still holds. The claim is over if the two are equal. `split_at` asks the
-// worker to give up the records from there on.
-data Remaining is Json { done_to: Int, end: Int, split_at: Int? = none }
-
-fn report_progress(worker: Worker, request: Request, id: Str, progress: Progress) -> Response {
-  report = Report(id, :progress(progress))
-  database.write(request, worker.caller, (state, tx) => {
-    http.json_of(200, take_report(edit state, tx, report))
-  })
-}
-
-fn confirm_split(worker: Worker, request: Request, id: Str, split: Split) -> Response {
-  report = Report(id, :split(split))
-  database.write(request, worker.caller, (state, tx) => {
-    http.json_of(200, take_report(edit state, tx, report))
-  })
-}
-
-fn report_failure(worker: Worker, request: Request, id: Str, batch: FailedBatch) -> Response {
-  report = Report(id, :failure(batch))
-  database.write(request, worker.caller, (state, tx) => {
-    _ = take_report(edit state, tx, report)
-    http.empty(204)
-  })
-}
-
-fn take_report(edit state: State, tx: Tx, report: Report) -> Remaining {
-  claim state.differs_only_in_progress(old state), state.roster.keeps_suspensions(old state.roster)
-
-  // Whatever the worker is told that it has left, it holds on a lease that has just been renewed.
-  claim if succeeds and result.done_to < result.end {
-    any job: Text, start: Int {
-      state.ledger.stretch_from(job, start) is some(stretch)
-        and stretch.end == result.end
-        and stretch.status is :claimed(lease)
-        and lease.id == report.claim_id
-        and lease.worker == tx.user_id
-        and lease.done_to == result.done_to
-        and state.jobs.row(job) is some(settings)
-        and promises.is_renewed(lease, settings, tx.now)
-    }
-  }
-
-  // No record is set aside by a failure that suspends its worker.
-  claim if succeeds {
-    every job: Text, start: Int {
-      if state.ledger.stretch_from(job, start) is some(stretch)
-          and stretch.status is :set_aside(second)
-          and state.roster.has_suspended(job, second.worker) {
-        (old state).ledger.stretch_from(job, start) == stretch
-      }
-    }
-  }
-
-  // Failing on a record that already has another worker's failure says nothing about a worker.
-  claim if succeeds and report.news is :failure(_) {
-    every own_claim(_, _, _) returned held {
-      if held.stretch.first_failure is some(first) and first.worker != tx.user_id {
-        state.roster.has_same_streaks(old state.roster)
-      }
-    }
-  }
-
-  Claim { job, stretch } = own_claim(state, tx, report.claim_id)
-  expires_at = state.settings_of(job).renewed_end(stretch.lease(), tx.now)
-
-  // If the report is refused further down, these counts are undone with the rest of the change.
-  finished = stretch.newly_done(report.news.done_to()) catch e { fail refusal(e) }
-  state.roster.count_done(job, tx.user_id, finished)
-
-  match report.news {
-    :progress(Progress { done_to }) => {
-      advanced = stretch.advance(done_to, expires_at) catch e { fail refusal(e) }
-      state.replace(job, stretch, [advanced], tx, report)
-      Remaining { done_to, end: advanced.end, split_at: pace.proposed_split(advanced) }
-    }
-    :split(Split { done_to, at }) => {
-      pieces = stretch.split(done_to, at, expires_at) catch e { fail refusal(e) }
-      state.replace(job, stretch, pieces, tx, report)
-      Remaining { done_to, end: at }
-    }
-    :failure(FailedBatch { done_to, failed_to, reason }) => {
-      is_suspect = stretch.is_suspect(tx.user_id)
-
-      // This comes first, since a failure that suspends its worker isn't held against the record.
-      state.roster.count_failure(job, tx.user_id, is_suspect, state.settings_of(job).max_streak)
-      suspended = Suspended {
-        holder: state.roster.is_suspended(job, tx.user_id),
-        earlier: stretch.first_failure is some(first)
-          and state.roster.is_suspended(job, first.worker),
-      }
-
-      pieces = stretch.fail_batch(done_to, failed_to, reason, suspended) catch e { fail refusal(e) }
-      state.replace(job, stretch, pieces, tx, report)
-      Remaining { done_to, end: done_to }
-    }
-  }
-}
-
-fn own_claim(state: State, tx: Tx, id: Str) -> Claim {
-  state.ledger.find_claim(id, tx.user_id)
-    else fail error.new(404, "You hold no such claim, so stop work on it.", code: "claim_gone")
-}
-
-fn refusal(outside: OutsideClaim) -> error.Error {
-  error.conflict(
-    "Positions have to be in order, from {outside.done_to} to {outside.end}.",
-    code: "outside_claim",
-  )
 }

@@ -11,11 +11,12 @@ import server/saved_state_disk
 import ./access
 import ./claim_routes
 import ./job_routes
-import ./status_routes
+import ./report_routes
 import ./rerun_orders { Rerun }
 import ./roster
 import ./set_aside_routes
 import ./state { database }
+import ./status_routes
 import ./worker_reports { FailedBatch, Progress, Report, Split }
 import ./worker_routes
 
@@ -48,6 +49,7 @@ claim never uses roster.Roster.resume except [worker_routes.resume]
 fn add_routes(edit router: http.Router<Text>) {
   job_routes.add_routes(edit router)
   claim_routes.add_routes(edit router)
+  report_routes.add_routes(edit router)
   status_routes.add_routes(edit router)
   set_aside_routes.add_routes(edit router)
   worker_routes.add_routes(edit router)
