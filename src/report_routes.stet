@@ -9,7 +9,7 @@ import ./ledger { Claim }
 import ./pace
 import ./promises
 import ./state { database, State }
-import ./stretch { OutsideClaim, Suspended }
+import ./stretch { Stretch, Suspended }
 import ./worker_reports { FailedBatch, Progress, Report, Split }
 
 pub fn add_routes(edit router: http.Router<Text>) {
@@ -82,20 +82,20 @@ fn take_report(edit state: State, tx: Tx, report: Report) -> Remaining {
   }
 
   Claim { job, stretch } = own_claim(state, tx, report.claim_id)
-  expires_at = state.settings_of(job).renewed_end(stretch.lease(), tx.now)
+  if not stretch.allows(report.news) { fail outside_claim(stretch) }
 
-  // If the report is refused further down, these counts are undone with the rest of the change.
-  finished = stretch.newly_done(report.news.done_to()) catch e { fail refusal(e) }
-  state.roster.count_done(job, tx.user_id, finished)
+  settings = state.settings_of(job)
+  expires_at = settings.renewed_end(stretch.lease(), tx.now)
+  state.roster.count_done(job, tx.user_id, report.news.done_to() - stretch.lease().done_to)
 
   match report.news {
     :progress(Progress { done_to }) => {
-      advanced = stretch.advance(done_to, expires_at) catch e { fail refusal(e) }
+      advanced = stretch.advance(done_to, expires_at)
       state.replace(job, stretch, [advanced], tx, report)
       Remaining { done_to, end: advanced.end, split_at: pace.proposed_split(advanced) }
     }
     :split(Split { done_to, at }) => {
-      pieces = stretch.split(done_to, at, expires_at) catch e { fail refusal(e) }
+      pieces = stretch.split(done_to, at, expires_at)
       state.replace(job, stretch, pieces, tx, report)
       Remaining { done_to, end: at }
     }
@@ -103,14 +103,14 @@ fn take_report(edit state: State, tx: Tx, report: Report) -> Remaining {
       is_suspect = stretch.is_suspect(tx.user_id)
 
       // This comes first, since a failure that suspends its worker isn't held against the record.
-      state.roster.count_failure(job, tx.user_id, is_suspect, state.settings_of(job).max_streak)
+      state.roster.count_failure(job, tx.user_id, is_suspect, settings.max_streak)
       suspended = Suspended {
         holder: state.roster.is_suspended(job, tx.user_id),
         earlier: stretch.first_failure is some(first)
           and state.roster.is_suspended(job, first.worker),
       }
 
-      pieces = stretch.fail_batch(done_to, failed_to, reason, suspended) catch e { fail refusal(e) }
+      pieces = stretch.fail_batch(done_to, failed_to, reason, suspended)
       state.replace(job, stretch, pieces, tx, report)
       Remaining { done_to, end: done_to }
     }
@@ -122,9 +122,9 @@ fn own_claim(state: State, tx: Tx, id: Str) -> Claim {
     else fail error.new(404, "You hold no such claim, so stop work on it.", code: "claim_gone")
 }
 
-fn refusal(outside: OutsideClaim) -> error.Error {
+fn outside_claim(held: Stretch) -> error.Error {
   error.conflict(
-    "Positions have to be in order, from {outside.done_to} to {outside.end}.",
+    "Positions have to be in order, from {held.lease().done_to} to {held.end}.",
     code: "outside_claim",
   )
 }

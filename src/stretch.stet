@@ -126,15 +126,24 @@ pub fn Stretch.lease(self) -> Lease {
   lease
 }
 
-// A report goes back on an earlier one, or is about records that its worker doesn't hold.
-pub data OutsideClaim { done_to: Position, end: Position }
-
-// Returns how many more records are done, if its worker reports those before `done_to`.
-pub fn Stretch.newly_done(self, done_to: Position) -> Size {
+// Whether a report's positions are in order, and inside what's left of the claim. The steps below
+// that take a report have their callers prove this.
+pub fn Stretch.allows(self, news: News) -> Bool {
   require @status is :claimed(_)
+  claim result == match news {
+    :progress(progress) => @lease().done_to <= progress.done_to <= @end
+    :split(split) => @lease().done_to <= split.done_to <= split.at <= @end
+    :failure(batch) => @lease().done_to <= batch.done_to < batch.failed_to <= @end
+  }
 
-  if not (@lease().done_to <= done_to <= @end) { fail @outside_claim() }
-  done_to - @lease().done_to
+  done_to = news.done_to()
+  if done_to < @lease().done_to { return false }
+
+  match news {
+    :progress(_) => done_to <= @end
+    :split(split) => done_to <= split.at <= @end
+    :failure(batch) => done_to < batch.failed_to <= @end
+  }
 }
 
 // Gives a worker the first records of a waiting stretch. The first piece is the claimed one.
@@ -162,16 +171,11 @@ pub fn Stretch.hand_out(
 // Takes its worker's word that the records before `done_to` are done, and renews the lease.
 pub fn Stretch.advance(self, done_to: Position, expires_at: Moment) -> Stretch {
   require @status is :claimed(_)
-  claim succeeds == (@lease().done_to <= done_to <= @end)
-  claim if succeeds {
-    all_are([result], @start, done_to, :done) and all_are([result], done_to, @end, :claimed)
-  }
-
-  lease = @lease()
-  if not (lease.done_to <= done_to <= @end) { fail @outside_claim() }
+  proved require @lease().done_to <= done_to <= @end
+  claim all_are([result], @start, done_to, :done) and all_are([result], done_to, @end, :claimed)
 
   if done_to == @end { return Stretch { ..self, status: :done } }
-  Stretch { ..self, status: :claimed(Lease { ..lease, done_to, expires_at }) }
+  Stretch { ..self, status: :claimed(Lease { ..@lease(), done_to, expires_at }) }
 }
 
 // Notes that an idle worker wants the end of this claim, which stays with its worker for now.
@@ -185,29 +189,21 @@ pub fn Stretch.want_split(self) -> Stretch {
 // those from `at` on. It may give up all that's left, or nothing.
 pub fn Stretch.split(self, done_to: Position, at: Position, expires_at: Moment) -> List<Stretch> {
   require @status is :claimed(_)
-  claim succeeds == (@lease().done_to <= done_to <= at <= @end)
-  claim if succeeds {
-    all_are(result, @start, done_to, :done)
-      and all_are(result, done_to, at, :claimed)
-      and all_are(result, at, @end, :waiting)
-  }
+  proved require @lease().done_to <= done_to <= at <= @end
+  claim all_are(result, @start, done_to, :done)
+    and all_are(result, done_to, at, :claimed)
+    and all_are(result, at, @end, :waiting)
 
   // What the worker may still process stays under its own claim, which is renewed.
-  claim if succeeds {
-    every piece in result {
-      if max(done_to, piece.start) < min(at, piece.end) or piece.status is :claimed(_) {
-        promises.still_holds(@lease(), piece, done_to, at)
-          and piece.lease().expires_at == expires_at
-      }
+  claim every piece in result {
+    if max(done_to, piece.start) < min(at, piece.end) or piece.status is :claimed(_) {
+      promises.still_holds(@lease(), piece, done_to, at) and piece.lease().expires_at == expires_at
     }
   }
 
-  lease = @lease()
-  if not (lease.done_to <= done_to <= at <= @end) { fail @outside_claim() }
-
   var pieces = List<Stretch>()
   if done_to < at {
-    kept = Lease { ..lease, done_to, expires_at, is_split_wanted: false }
+    kept = Lease { ..@lease(), done_to, expires_at, is_split_wanted: false }
     pieces.push(Stretch { ..self, end: at, status: :claimed(kept) })
   } else if @start < at {
     pieces.push(Stretch { ..self, end: at, status: :done })
@@ -230,57 +226,44 @@ pub fn Stretch.fail_batch(
   suspended: Suspended,
 ) -> List<Stretch> {
   require @status is :claimed(_)
-  claim succeeds == (@lease().done_to <= done_to < failed_to <= @end)
-  claim if succeeds {
-    all_are(result, @start, done_to, :done) and all_are(result, failed_to, @end, :waiting)
-  }
+  proved require @lease().done_to <= done_to < failed_to <= @end
+  claim all_are(result, @start, done_to, :done) and all_are(result, failed_to, @end, :waiting)
 
   // The batch is set aside exactly when it's one record that has failed on another worker, and
   // neither of the two is suspended.
   spec is_counted = failed_to - done_to == 1 and not suspended.holder
   spec is_second = is_counted and @has_failed_elsewhere(@lease().worker) and not suspended.earlier
-  claim if succeeds {
-    all_are(result, done_to, failed_to, if is_second { :set_aside } else { :waiting })
-  }
+  claim all_are(result, done_to, failed_to, if is_second { :set_aside } else { :waiting })
 
   // The failure is held against a record exactly when that was the whole batch, and its worker
   // isn't suspended. Otherwise any earlier one stays.
-  claim if succeeds {
-    every piece in result {
-      if is_counted and piece.start == done_to and not is_second {
-        piece.first_failure is some(first) and first.worker == @lease().worker
-      } else {
-        piece.first_failure == @first_failure
-      }
+  claim every piece in result {
+    if is_counted and piece.start == done_to and not is_second {
+      piece.first_failure is some(first) and first.worker == @lease().worker
+    } else {
+      piece.first_failure == @first_failure
     }
   }
 
   // State.replace needs these, and they're much quicker to prove here than at its call.
-  claim if succeeds { promises.keeps_every_record(self, result) }
+  claim promises.keeps_every_record(self, result)
   spec news = News.failure(FailedBatch { done_to, failed_to, reason })
-  claim if succeeds {
-    every piece in result {
-      promises.respects_done(self, piece, news)
-        and promises.respects_failures(self, piece, news, @lease().worker)
-    }
+  claim every piece in result {
+    promises.respects_done(self, piece, news)
+      and promises.respects_failures(self, piece, news, @lease().worker)
   }
 
   // No record of the batch is tried again in one of more than half the size, rounded up.
-  claim if succeeds {
-    every piece in result {
-      if piece.start < failed_to and done_to < piece.end {
-        2 * piece.size() <= failed_to - done_to + 1
-      }
+  claim every piece in result {
+    if piece.start < failed_to and done_to < piece.end {
+      2 * piece.size() <= failed_to - done_to + 1
     }
   }
-
-  lease = @lease()
-  if not (lease.done_to <= done_to < failed_to <= @end) { fail @outside_claim() }
 
   var pieces = List<Stretch>()
   add_part(edit pieces, @start, done_to, :done)
   if failed_to - done_to == 1 {
-    pieces.push(@failed_alone(done_to, Failure { worker: lease.worker, reason }, suspended))
+    pieces.push(@failed_alone(done_to, Failure { worker: @lease().worker, reason }, suspended))
   } else {
     add_halves(edit pieces, done_to, failed_to)
   }
@@ -345,10 +328,6 @@ fn Stretch.failed_alone(
     lone_lapses: @lone_lapses,
     was_rerun: @was_rerun,
   }
-}
-
-fn Stretch.outside_claim(self) -> OutsideClaim {
-  OutsideClaim { done_to: @lease().done_to, end: @end }
 }
 
 // A claim never spans two stretches, so the halves are tried apart.
