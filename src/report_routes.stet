@@ -5,11 +5,12 @@ import server/http { Request, Response }
 import server/saved_state { Tx }
 import server/verbs { Verbs }
 import ./access { Worker }
+import ./failures
 import ./ledger { Claim }
 import ./pace
 import ./promises
 import ./state { database, State }
-import ./stretch { Stretch, Suspended }
+import ./stretch { Stretch }
 import ./worker_reports { FailedBatch, Progress, Report, Split }
 
 pub fn add_routes(edit router: http.Router<Text>) {
@@ -100,17 +101,8 @@ fn take_report(edit state: State, tx: Tx, report: Report) -> Remaining {
       Remaining { done_to, end: at }
     }
     :failure(FailedBatch { done_to, failed_to, reason }) => {
-      is_suspect = stretch.is_suspect(tx.user_id)
-
-      // This comes first, since a failure that suspends its worker isn't held against the record.
-      state.roster.count_failure(job, tx.user_id, is_suspect, settings.max_streak)
-      suspended = Suspended {
-        holder: state.roster.is_suspended(job, tx.user_id),
-        earlier: stretch.first_failure is some(first)
-          and state.roster.is_suspended(job, first.worker),
-      }
-
-      pieces = stretch.fail_batch(done_to, failed_to, reason, suspended)
+      verdict = failures.judge(edit state.roster, job, stretch, settings.max_streak)
+      pieces = stretch.fail_batch(done_to, failed_to, reason, verdict)
       state.replace(job, stretch, pieces, tx, report)
       Remaining { done_to, end: done_to }
     }

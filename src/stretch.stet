@@ -2,6 +2,7 @@
 // pure function here, which returns the pieces that take its place in the ledger.
 import json { Json }
 import server/store
+import ./failures { Verdict }
 import ./promises
 import ./record_keys { Position }
 import ./state { Seconds }
@@ -103,12 +104,6 @@ pub fn Stretch.workers(self) -> List<Text> {
 // Whether it's one record that keeps taking its workers down before they can report.
 pub fn Stretch.is_stuck(self) -> Bool {
   @status is :waiting | :claimed(_) and @lone_lapses is some(lapsed) and lapsed.count >= 2
-}
-
-// Whether there's reason to blame the record, and not this worker, if it fails: another worker's
-// failure is held against it, or it has been rerun, and the operator's fix may be what's wrong.
-pub fn Stretch.is_suspect(self, worker: Str) -> Bool {
-  @was_rerun or (@first_failure is some(first) and first.worker != worker)
 }
 
 // Whether it's waiting, with no failure, lapse or rerun to remember.
@@ -213,9 +208,6 @@ pub fn Stretch.split(self, done_to: Position, at: Position, expires_at: Moment) 
   pieces
 }
 
-// Whether a claim's worker is suspended, and whether the one that its record failed on before is.
-pub data Suspended { holder: Bool, earlier: Bool }
-
 // Ends a claim whose worker finished the records before `done_to`, and then failed on the batch
 // from there to `failed_to`.
 pub fn Stretch.fail_batch(
@@ -223,22 +215,22 @@ pub fn Stretch.fail_batch(
   done_to: Position,
   failed_to: Position,
   reason: Reason,
-  suspended: Suspended,
+  verdict: Verdict,
 ) -> List<Stretch> {
   require @status is :claimed(_)
   proved require @lease().done_to <= done_to < failed_to <= @end
+  proved require if verdict is :set_aside { @has_failed_elsewhere(@lease().worker) }
   claim all_are(result, @start, done_to, :done) and all_are(result, failed_to, @end, :waiting)
 
-  // The batch is set aside exactly when it's one record that has failed on another worker, and
-  // neither of the two is suspended.
-  spec is_counted = failed_to - done_to == 1 and not suspended.holder
-  spec is_second = is_counted and @has_failed_elsewhere(@lease().worker) and not suspended.earlier
+  // The batch is set aside exactly when it's one record, and that's the verdict.
+  spec is_alone = failed_to - done_to == 1
+  spec is_second = is_alone and verdict is :set_aside
   claim all_are(result, done_to, failed_to, if is_second { :set_aside } else { :waiting })
 
-  // The failure is held against a record exactly when that was the whole batch, and its worker
-  // isn't suspended. Otherwise any earlier one stays.
+  // The failure is held against a record exactly when that was the whole batch, and the verdict
+  // says so. Otherwise any earlier one stays.
   claim every piece in result {
-    if is_counted and piece.start == done_to and not is_second {
+    if is_alone and piece.start == done_to and verdict is :hold {
       piece.first_failure is some(first) and first.worker == @lease().worker
     } else {
       piece.first_failure == @first_failure
@@ -263,7 +255,7 @@ pub fn Stretch.fail_batch(
   var pieces = List<Stretch>()
   add_part(edit pieces, @start, done_to, :done)
   if failed_to - done_to == 1 {
-    pieces.push(@failed_alone(done_to, Failure { worker: @lease().worker, reason }, suspended))
+    pieces.push(@failed_alone(done_to, Failure { worker: @lease().worker, reason }, verdict))
   } else {
     add_halves(edit pieces, done_to, failed_to)
   }
@@ -313,18 +305,19 @@ fn Stretch.failed_alone(
   self,
   position: Position,
   take failure: Failure,
-  suspended: Suspended,
+  verdict: Verdict,
 ) -> Stretch {
-  is_second = @first_failure is some(first) and first.worker != failure.worker
-  if is_second and not suspended.holder and not suspended.earlier {
-    return Stretch { ..self, status: :set_aside(failure) }
+  first_failure: Failure? = match verdict {
+    :ignore => @first_failure
+    :hold => failure
+    :set_aside => return Stretch { ..self, status: :set_aside(failure) }
   }
 
   Stretch {
     start: position,
     end: position + 1,
     status: :waiting,
-    first_failure: if suspended.holder { @first_failure } else { failure },
+    first_failure,
     lone_lapses: @lone_lapses,
     was_rerun: @was_rerun,
   }
