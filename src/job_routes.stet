@@ -4,6 +4,7 @@ import json { Json }
 import server/http { Created, Reply, Request, Response }
 import server/verbs { Verbs }
 import ./access { Operator }
+import ./older_data
 import ./record_keys { DuplicateKey, Position, RecordKeys }
 import ./requests { check_job, large_body, KeyPage }
 import ./roster { MaxStreak }
@@ -82,7 +83,7 @@ fn start_job(operator: Operator, request: Request, job: Str) -> Response {
 }
 
 // A setting that's left out keeps its value.
-data NewSettings {
+pub data NewSettings {
   stretch_size: PageSize?,
   lease_seconds: Seconds?,
   slow_seconds: Seconds?,
@@ -130,11 +131,11 @@ fn apply_settings(edit state: State, job: Str, new: NewSettings) {
   state.jobs.put(job, new.applied_to(state.settings_of(job)))
 }
 
-fn NewSettings.applied_to(self, was: JobSettings) -> JobSettings {
+pub fn NewSettings.applied_to(self, was: JobSettings) -> JobSettings {
   var settings = was
   if @stretch_size is some(size) { settings.stretch_size = size }
   if @lease_seconds is some(seconds) {
-    settings.first_lease_seconds = was.lease_seconds_at_first()
+    older_data.remember_first_lease(edit settings)
     settings.lease_seconds = seconds
   }
 

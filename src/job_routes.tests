@@ -6,7 +6,6 @@ import ./scenes {
   Held, add_page, ask, client, create_job, hold, numbered, operator, order, rerun_keys, set, span,
   with_server,
 }
-import ./stretch
 
 with scenarios
 
@@ -159,19 +158,6 @@ test "a finished job stays finished when its settings change, and a rerun goes b
     answer = ask("ann")
     expect span(answer) == "0..1" and answer.int_at("lease_seconds") == 30
   })
-}
-
-test "a claim that's older than changeable leases is renewed for what its job had at first" {
-  now = Moment.epoch()
-  older = stretch.Lease { id: "id", worker: "ann", done_to: 0, claimed_at: now, expires_at: now }
-  var settings = JobSettings { stretch_size: 1, lease_seconds: 60, slow_seconds: 1 }
-  expect settings.renewed_end(older, now) == now + 60s
-
-  for (lease_seconds, renewal) in [(30, 60s), (90, 90s), (1, 60s)] {
-    new = NewSettings { stretch_size: none, lease_seconds, slow_seconds: none, max_streak: none }
-    settings = new.applied_to(settings)
-    expect settings.renewed_end(older, now) == now + renewal
-  }
 }
 
 test "keys come in pages, and a page out of turn or with a duplicate adds nothing" {

@@ -128,14 +128,9 @@ pub fn Ledger.set_aside_by(self, job: Str, worker: Str, limit: Int) -> List<Int>
     .map(key => key.1)
 }
 
-// Returns each job and worker that some stretch names. This reads every stretch.
-pub fn Ledger.workers_by_job(self) -> Set<(Text, Text)> {
-  var found = Set<(Text, Text)>()
-  for row in @stretches.all() {
-    for worker in row.value().workers() { found.add((row.key().0, worker)) }
-  }
-
-  found
+// Calls `visit` with each job's name and each of its stretches. This reads the whole table.
+pub fn Ledger.for_each_stretch(self, visit: fn(Str, Stretch)) {
+  for row in @stretches.all() { visit(row.key().0, row.value()) }
 }
 
 pub fn Ledger.count_claims(self, job: Str, worker: Str) -> Int {

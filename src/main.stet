@@ -11,6 +11,7 @@ import server/saved_state_disk
 import ./access
 import ./claim_routes
 import ./job_routes
+import ./older_data
 import ./report_routes
 import ./rerun_orders { Rerun }
 import ./roster
@@ -73,7 +74,7 @@ fn main() {
   // Check the settings first, since opening the data may upgrade it, and that can't be undone.
   http_config.validate(host)
   with saved_state.Store = saved_state_disk.open(database, store_options) {
-    state.enroll_old_workers()
+    older_data.enroll_old_workers()
     cores.each(config.core_count(port), _ => {
       http.serve(
         host,

@@ -1,9 +1,9 @@
 // The stored data. Each change is synced to disk before its response is sent.
-import server/rules
 import server/saved_state { Tx }
 import server/store
 import ./access
 import ./ledger { Ledger }
+import ./older_data
 import ./promises
 import ./record_keys { RecordKeys }
 import ./rerun_orders { RerunOrder }
@@ -27,24 +27,18 @@ pub type Seconds = Int where 1 <= it <= 86_400
 // What an operator has decided about a job. Throughout the code, `job` is a job's name, and
 // `settings` is one of these.
 pub data JobSettings {
-  stretch_size: PageSize,     // the most records in one claim
-  lease_seconds: Seconds,     // how long a new claim's lease lasts, and the least for a renewal
-  slow_seconds: Seconds,      // how long a claim lasts before it can count as slow
-  is_started: Bool = false,   // Keys are added before the start, and claimed after it.
-  max_streak: MaxStreak = 0,  // This default is for jobs that are older than the setting.
-  // What `lease_seconds` was at first, if it has been set since. A claim that doesn't record what
-  // its worker was told is from before it could be set, and so was told this.
-  first_lease_seconds: Seconds? = none,
-}
-
-pub fn JobSettings.lease_seconds_at_first(self) -> Seconds {
-  @first_lease_seconds else @lease_seconds
+  stretch_size: PageSize,    // the most records in one claim
+  lease_seconds: Seconds,    // how long a new claim's lease lasts, and the least for a renewal
+  slow_seconds: Seconds,     // how long a claim lasts before it can count as slow
+  is_started: Bool = false,  // Keys are added before the start, and claimed after it.
+  max_streak: MaxStreak = older_data.max_streak,
+  first_lease_seconds: Seconds? = none,  // See older_data.stet.
 }
 
 // Returns when a lease ends if it's renewed now. A worker is told the length only with its claim,
 // and counts on it at each renewal, so the job's setting can lengthen a lease but not shorten it.
 pub fn JobSettings.renewed_end(self, lease: Lease, now: Moment) -> Moment {
-  told = lease.told_seconds else @lease_seconds_at_first()
+  told = older_data.told_seconds(lease, self)
   now + Duration.from_seconds(max(told, @lease_seconds))
 }
 
@@ -53,7 +47,7 @@ pub type State {
   pub keys: RecordKeys = RecordKeys(),
   pub ledger: Ledger = Ledger(),
   pub roster: Roster = Roster(),
-  has_enrolled_old_workers: Bool = false,
+  pub has_enrolled_old_workers: Bool = false,  // See older_data.stet.
 }
 
 pub State is store.Tables
@@ -121,18 +115,6 @@ pub fn State.replace(
 
 pub const database = saved_state.Database<State>.new()
 
-// Data that's older than the roster names workers only in its stretches, so the first start lists
-// those. A change can't take long enough to read them all.
-pub fn enroll_old_workers() {
-  if database.state().has_enrolled_old_workers { return }
-
-  named = store.read_state(database.state(), state => state.ledger.workers_by_job())
-  database.change(rules.no_caller(), (state, _) => {
-    for (job, worker) in named { state.roster.enroll(job, worker) }
-    state.has_enrolled_old_workers = true
-  })
-}
-
 pub State is saved_state.Stored {
   // This runs after every change, whichever route made it.
   fn rules(before: State, after: State, edit tx: Tx) {
@@ -146,9 +128,8 @@ pub State is saved_state.Stored {
     kept_jobs = tx.keeps_rule("a job is never removed", all_remain)
     proved require kept_jobs
 
-    // The workers of older claims were told this, and count on it at each renewal.
     same_leases = jobs.all_changes(before.jobs, (_, was, settings) => {
-      was is none or was?.lease_seconds_at_first() == settings?.lease_seconds_at_first()
+      older_data.keeps_first_lease(was, settings)
     })
 
     kept_leases = tx.keeps_rule("a job's first lease_seconds is never forgotten", same_leases)

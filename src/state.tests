@@ -39,22 +39,3 @@ test "a change that isn't an operator's can suspend a worker, but can't end a su
   expect is_allowed(listed, suspended)
   expect not is_allowed(suspended, listed) and not is_allowed(suspended, State {})
 }
-
-test "the workers that older data names are found, each under its own job" {
-  var state = State {}
-  now = Moment.epoch()
-  lease = stretch.Lease { id: "id", worker: "ann", done_to: 0, claimed_at: now, expires_at: now }
-  failures = ["bo", "cy", "di"].map(worker => stretch.Failure { worker, reason: "crash" })
-  lone_lapses = stretch.LoneLapses { count: 1, last_worker: "ed" }
-  pieces = [
-    Stretch { start: 0, end: 1, status: :claimed(lease) },
-    Stretch { start: 1, end: 2, status: :set_aside(failures[1]), first_failure: failures[0] },
-    Stretch { start: 2, end: 3, status: :done, first_failure: failures[2] },
-    Stretch { start: 3, end: 4, status: :waiting, lone_lapses },
-  ]
-
-  for job in ["i", "j"] { state.ledger.append(job, 4) }
-  state.ledger.replace("j", state.ledger.stretch_at("j", 0), pieces)
-  found = state.ledger.workers_by_job().map(((job, worker)) => "{job} {worker}")
-  expect found.sorted() == ["j ann", "j bo", "j cy", "j di", "j ed"]
-}

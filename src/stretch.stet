@@ -19,8 +19,7 @@ pub data Lease {
   claimed_at: Moment,
   expires_at: Moment,
   is_split_wanted: Bool = false,  // An idle worker would take the end.
-  // The `lease_seconds` that its worker was told. It's none in a claim that's older than this
-  // field.
+  // The `lease_seconds` that its worker was told. Read it through `older_data.told_seconds`.
   told_seconds: Seconds? = none,
 }
 
@@ -91,14 +90,6 @@ pub fn Stretch.state_of(self, position: Int) -> RecordState {
 pub fn Stretch.failures(self) -> List<Failure> {
   first = @first_failure else return []
   if @status is :set_aside(second) { [first, second] } else { [first] }
-}
-
-// Returns who holds it, who it has failed on, and who last went silent on it alone.
-pub fn Stretch.workers(self) -> List<Text> {
-  var names = @failures().map(failure => copy failure.worker)
-  if @status is :claimed(lease) { names.push(lease.worker) }
-  if @lone_lapses is some(lapsed) { names.push(lapsed.last_worker) }
-  names
 }
 
 // Whether it's one record that keeps taking its workers down before they can report.
