@@ -1,22 +1,14 @@
 #!/usr/bin/env python3
 """Frees a dead worker's long claims with the very commands that README.md gives."""
-import subprocess
 import time
-from pathlib import Path
 
-from harness import PORT, Client, running_server, submit
-
-HEADING = "## Freeing a dead worker's claims\n"
+from harness import Client, readme_blocks, run_commands, running_server, submit
 
 
 def follow_readme():
     """Runs that section's commands, which have Ann's token, and returns their last line."""
-    readme = (Path(__file__).resolve().parent.parent / "README.md").read_text()
-    assert HEADING in readme, "README.md doesn't say how to free a dead worker's claims"
-    block = readme.split(HEADING)[1].split("```sh\n")[1].split("```")[0]
-    commands = block.replace(":8080", f":{PORT}")
-    ran = subprocess.run(["sh", "-ec", commands], stdout=subprocess.PIPE, text=True, check=True)
-    return ran.stdout.splitlines()[-1]
+    [commands] = readme_blocks("### Freeing a dead worker's claims")
+    return run_commands(commands).splitlines()[-1]
 
 
 def span(claim):

@@ -2,8 +2,10 @@
 import http.client
 import json
 import os
+import re
 import subprocess
 from contextlib import contextmanager
+from pathlib import Path
 
 PAGE = 5_000
 WORKERS = ["ann", "bo", "cy", "slow"]
@@ -64,3 +66,17 @@ def submit(job, records, **settings):
         keys = [key_at(position) for position in range(start, min(start + PAGE, records))]
         operator.post(f"/jobs/{job}/keys", {"from": start, "keys": keys})
     operator.post(f"/jobs/{job}/start")
+
+
+def readme_blocks(heading):
+    """Returns the fenced blocks that README.md has under this heading, before the next one."""
+    readme = (Path(__file__).resolve().parent.parent / "README.md").read_text()
+    assert f"\n{heading}\n" in readme, f"README.md has no {heading}"
+    section = readme.split(f"\n{heading}\n")[1].split("\n##")[0]
+    return re.findall(r"```\w+\n(.*?)```", section, re.DOTALL)
+
+
+def run_commands(block):
+    """Runs a block from README.md against this server, and returns what it printed."""
+    commands = block.replace(":8080", f":{PORT}")
+    return subprocess.check_output(["sh", "-ec", commands], text=True)
