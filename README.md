@@ -296,3 +296,4 @@ disk faults. The scripts in test/ run the built server through a large job, the 
 this page's curl commands. Opening an earlier release's data was only tried by hand.
 
 [NOTES.md](NOTES.md) has the rules that must always hold, and the finer ones that this page leaves out.
+[AGENTS.md](AGENTS.md) says where each rule's code and tests are.
