@@ -150,9 +150,9 @@ test "a finished job stays finished when its settings change, and a rerun goes b
     expect order("suspend", "bo").status() == 204
     expect set("lease_seconds", 30).status() == 204
 
-    job = operator().get("/jobs/j")
-    expect job.json_at("is_finished") == "true"
-    expect job.int_at("set_aside") == 1 and job.int_at("suspended") == 1
+    shown = operator().get("/jobs/j")
+    expect shown.json_at("is_finished") == "true"
+    expect shown.int_at("set_aside") == 1 and shown.int_at("suspended") == 1
 
     expect rerun_keys(["k0"]).status() == 204
     answer = ask("ann")

@@ -260,9 +260,9 @@ fn Model.compare(self) {
   @compare_stuck()
   @compare_workers()
 
-  job = operator().get("/jobs/j")
+  shown = operator().get("/jobs/j")
   expect ["stretch_size", "lease_seconds", "slow_seconds", "max_streak"].map(
-    name => job.int_at(name)
+    name => shown.int_at(name)
   ) == [@stretch_size, @lease_seconds, @slow_seconds, @max_streak]
 
   expect counts()

@@ -117,8 +117,8 @@ test "a worker that only confirms another's failures isn't suspended, and the jo
 
     for bad in [1, 3, 5] { _ = hold("bo", "{bad}..{bad + 1}").fail_batch(bad, bad + 1) }
 
-    job = operator().get("/jobs/j")
-    expect job.json_at("is_finished") == "true" and job.int_at("suspended") == 0
+    shown = operator().get("/jobs/j")
+    expect shown.json_at("is_finished") == "true" and shown.int_at("suspended") == 0
     expect counts() == "0 waiting, 0 claimed, 3 done, 3 set aside"
     expect standing("bo") == "0 done, 3 failed, streak 0, 3 set aside"
   })

@@ -69,8 +69,8 @@ test "a long run of bad records suspends every worker, and the job waits for the
   with_server(() => {
     start_job(40, stretch_size: 1, max_streak: 8)
     work_until_idle([], bad)
-    job = operator().get("/jobs/j")
-    expect job.int_at("suspended") == 3 and job.json_at("is_finished") == "false"
+    shown = operator().get("/jobs/j")
+    expect shown.int_at("suspended") == 3 and shown.json_at("is_finished") == "false"
 
     _ = set("max_streak", 0)
     for worker in ["ann", "bo"] { _ = order("resume", worker) }
